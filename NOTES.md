@@ -1,0 +1,25 @@
+# Notes
+
+## Open questions
+SPEC.md leaves these open. Each has the answer that the program gives today.
+
+- **Which totals does a dropped reading affect?** The sheet can't show whether a reset went
+  unrecorded, the earlier figure is too high or the later one is too low. So every total that was
+  worked out from either figure is withheld, even that of the shearer before or after.
+- **Does a change of class or a reset need a reading too?** Yes, while somebody holds the stand.
+  Without one the sheep can't be split or counted, so it's treated like a handover that lacks one.
+- **Does a handover need a reading if the counter turns out not to have moved?** Yes. SPEC.md makes
+  no exception.
+- **What does a line that can't be understood affect?** It could be about any stand or shearer, so
+  no totals are printed. The same goes for a shearer who is left on two stands, since anybody might
+  have had one of them.
+
+## Rules that must always hold
+1. Every sheep is credited once, to the shearer who held the stand, under the class being shorn
+   there at the time. That holds through swaps partway through a run.
+2. A recorded reset neither loses sheep nor invents them.
+3. When a reading drops with no reset noted, or a handover lacks a reading, I'm told which line.
+4. I'm never shown a number for a total that such a line puts in doubt.
+5. A problem on one stand doesn't hold up totals that it can't have touched, and a sheet with no
+   problems has nothing withheld.
+6. No line of my sheet is silently skipped.
