@@ -1,0 +1,33 @@
+# The tally sheet
+
+A sheet is a UTF-8 text file with one record on each line, in the order that things happened.
+
+    run 1
+    stand 1: reads 120, shearer Ana, class ewes
+    stand 1: reads 141, shearer Ben    # 8:35. The 21 so far are Ana's.
+    stand 1: reads 160, reset
+
+## Grammar
+
+    line    = [ run | record ] [ "#" comment ]
+    run     = "run" NUMBER
+    record  = "stand" NUMBER ":" ( reading { "," change } | change { "," change } )
+    reading = "reads" NUMBER
+    change  = "shearer" NAME | "vacant" | "class" NAME | "reset" [ "to" NUMBER ]
+
+- Capitals and extra spaces or tabs make no difference. No other control character is allowed.
+- A NUMBER is made of the digits 0 to 9 alone, and is below 2^63.
+- A NAME is one or more words, with no `,`, `:` or `#`. So that a forgotten comma can't hide a
+  change, it can't contain the word `stand`, `reads`, `shearer`, `vacant`, `class` or `reset`.
+- A record has at most one reading, one class, one reset, and one of `shearer` and `vacant`.
+
+## Meaning
+
+| Part | Says that |
+|-|-|
+| `run 2` | A run starts. Counters, shearers and classes carry over from the run before. |
+| `reads 141` | The counter shows 141, **before** the changes on the same line. |
+| `shearer Ben` | Ben holds the stand from here on. |
+| `vacant` | Nobody holds the stand from here on. Every stand starts out vacant. |
+| `class lambs` | Lambs are shorn at this stand from here on, whoever holds it. |
+| `reset`, `reset to 5` | The counter is set to 0, or to 5. |
