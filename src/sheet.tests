@@ -1,0 +1,27 @@
+test "every line counts toward the line numbers" {
+  ending = each("\n", "\r\n")
+  text = ["run 1", "# Monday", "stand 1: reads 4", "", "run 2", "stand 2: reads 9"].join(ending)
+  expect parse(each("", "\u{feff}") + text + each("", ending.bytes)) == Sheet {
+    entries: [
+      Entry { line: 3, record: Record { stand: 1, reading: 4 } },
+      Entry { line: 6, record: Record { stand: 2, reading: 9 } },
+    ],
+    last_run_line: 5,
+  }
+}
+
+test "an empty sheet has no entries" { expect parse("") == Sheet {} }
+
+test "a name keeps its first spelling" {
+  sheet = parse("stand 1: shearer Zoë, class Ewes\nstand 2: shearer ZOE\u{308}, class ewes")
+  expect sheet.entries[1].record == Record { stand: 2, holder: :shearer("Zoë"), class: "Ewes" }
+}
+
+test "every unreadable line is reported" {
+  _ = parse("what\nstand 1: reads 4\nstand 1: reads four\n") catch e {
+    expect e.mistakes.map(mistake => mistake.line) == [1, 3]
+    return
+  }
+
+  panic("the sheet was accepted")
+}
