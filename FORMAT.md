@@ -32,3 +32,12 @@ A sheet is a UTF-8 text file with one record on each line, in the order that thi
 | `vacant` | Nobody holds the stand from here on. Every stand starts out vacant. |
 | `class lambs` | Lambs are shorn at this stand from here on, whoever holds it. |
 | `reset`, `reset to 5` | The counter is set to 0, or to 5. |
+
+## Problems that withhold totals
+
+A total is one shearer's count of one class, over all stands. Each problem is reported with its
+line, and the totals that it doesn't affect are still printed.
+
+| Problem | Withholds |
+|-|-|
+| A stand changes hands, or a held stand changes class or is reset, with no reading **on that line**. | The total that was running, and the one that starts. A total that starts from a reset is safe, so `reset, shearer Ana` is enough at a vacant stand. |

@@ -1,8 +1,38 @@
-// Credits each rise in a counter to an account.
+// Credits each rise in a counter to an account, and withholds the totals that are in doubt.
 import ./board { Account, Step }
+import ./problems { Problem }
+import ./sheet { Sheet }
+
+// A withheld total has the lines of its problems and no number, so a report can't show one.
+pub type Total = heads(i128) | withheld(List<Int>)
+
+pub data Tally { totals: Map<Account, Total>, problems: List<Problem> }
+
+pub fn settle(written: Sheet) -> Tally {
+  steps = board.replay(written.entries)
+  found = problems.find(steps)
+  var totals = Map<Account, Total>()
+  for account, heads in count_heads(steps) { totals[account] = :heads(heads) }
+  for account, lines in problem_lines(found) { totals[account] = :withheld(lines) }
+
+  Tally { totals, problems: found }
+}
+
+// Returns the lines of the problems that affect each account.
+fn problem_lines(found: [Problem]) -> Map<Account, List<Int>> {
+  var by_account = Map<Account, List<Int>>()
+  for problem in found {
+    for account in problem.affected {
+      edit lines = by_account.get_or_insert(account, [])
+      if lines.last() != problem.line { lines.push(problem.line) }
+    }
+  }
+
+  by_account
+}
 
 // Totals are wider than readings, since resets let them grow past any one reading.
-pub fn count_heads(steps: [Step]) -> Map<Account, i128> {
+fn count_heads(steps: [Step]) -> Map<Account, i128> {
   var heads = Map<Account, i128>()
   for step in steps {
     account = step.before.account() else continue

@@ -1,10 +1,13 @@
-import ./board
-import ./sheet
-
-// Returns each total as "shearer class heads", in alphabetical order.
+// Returns each total as "shearer class heads", or with the lines that withhold it in place of the
+// heads, in alphabetical order.
 fn totals(lines: [Str]) -> List<Text> {
-  heads = count_heads(board.replay(sheet.parse(lines.join("\n")).entries))
-  heads.map((account, count) => "{account.shearer} {account.class} {count}").sorted()
+  tally = settle(sheet.parse(lines.join("\n")))
+  tally.totals
+    .map((account, total) => match total {
+      :heads(heads) => "{account.shearer} {account.class} {heads}"
+      :withheld(causes) => "{account.shearer} {account.class} withheld {causes}"
+    })
+    .sorted()
 }
 
 test "the first reading is where counting starts, and counters carry over between runs" {
@@ -54,4 +57,62 @@ test "a total can be larger than the largest reading" {
     "stand 1: reads 9223372036854775807, reset",
     "stand 1: reads 9223372036854775807",
   ]) == ["Ana ewes 18446744073709551614"]
+}
+
+test "a handover with no reading withholds both shearers' totals for that class alone" {
+  expect totals([
+    "stand 1: reads 0, shearer Ana, class rams",
+    "stand 2: reads 0, shearer Cy, class ewes",
+    "stand 1: reads 4, class ewes",
+    "stand 1: shearer Ben",
+    "stand 1: reads 50, shearer Dee",
+    "stand 1: reads 58",
+    "stand 2: reads 61",
+  ]) == ["Ana ewes withheld [4]", "Ana rams 4", "Ben ewes withheld [4]", "Cy ewes 61", "Dee ewes 8"]
+}
+
+test "an earlier line's reading doesn't do for a handover" {
+  expect totals([
+    "stand 1: reads 0, shearer Ana, class ewes",
+    "stand 1: reads 20",
+    "stand 1: shearer Ben",
+    "stand 1: reads 20",
+  ]) == ["Ana ewes withheld [3]", "Ben ewes withheld [3]"]
+}
+
+test "taking or leaving a stand needs a reading too" {
+  expect totals([
+    "stand 1: shearer Ana, class ewes",
+    "stand 1: reads 20, shearer Ben",
+    "stand 1: vacant",
+    "stand 1: reads 35, shearer Cy",
+    "stand 1: reads 40",
+  ]) == ["Ana ewes withheld [1]", "Ben ewes withheld [3]", "Cy ewes 5"]
+}
+
+test "a change of class with no reading withholds both classes" {
+  expect totals([
+    "stand 1: reads 0, shearer Ana, class ewes",
+    "stand 1: class lambs",
+    "stand 1: reads 70",
+  ]) == ["Ana ewes withheld [2]", "Ana lambs withheld [2]"]
+}
+
+test "a reset with no reading withholds only the count that it wiped" {
+  expect totals([
+    "stand 1: reads 0, shearer Ana, class ewes",
+    "stand 1: reset",
+    "stand 1: reset, shearer Ben",
+    "stand 1: reads 9",
+  ]) == ["Ana ewes withheld [2, 3]", "Ben ewes 9"]
+}
+
+test "setting up a vacant stand, or saying what's already so, needs no reading" {
+  expect totals([
+    "stand 1: class ewes",
+    "stand 1: reset, vacant",
+    "stand 1: reads 0, shearer Ana",
+    "stand 1: shearer ana, class Ewes",
+    "stand 1: reads 9",
+  ]) == ["Ana ewes 9"]
 }
