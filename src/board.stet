@@ -5,17 +5,27 @@ import ./sheet { Entry }
 // What a total is kept for.
 pub data Account { shearer: Text, class: Text }
 
+// A number that a counter showed, and where it was first written. A reading that repeats the last
+// figure may have been copied from it, so it's the same figure, and is doubted along with it.
+pub data Figure { value: Reading, line: Int, is_from_reset: Bool }
+
 pub data Stand {
   shearer: Text? = none,
   class: Text? = none,
-  counter: Reading? = none,  // What the counter was last known to show.
+  counter: Figure? = none,  // What the counter was last known to show.
 }
 
 // One entry, with the state of its stand on either side of it.
-pub data Step { line: Int, record: Record, before: Stand, after: Stand }
+pub data Step { line: Int, record: Record, reading: Figure?, before: Stand, after: Stand }
 
 // Returns the account that the stand's sheep go to.
 pub fn Stand.account(self) -> Account? { Account { shearer: try @shearer, class: try @class } }
+
+fn Stand.figure_read(self, entry: Entry) -> Figure? {
+  value = try entry.record.reading
+  if @counter is some(last) and last.value == value { return last }
+  Figure { value, line: entry.line, is_from_reset: false }
+}
 
 fn Stand.after(self, entry: Entry) -> Stand {
   record = entry.record
@@ -25,10 +35,11 @@ fn Stand.after(self, entry: Entry) -> Stand {
     :shearer(name) => name
   }
 
+  reset = record.reset_to.map(value => Figure { value, line: entry.line, is_from_reset: true })
   Stand {
     shearer,
     class: record.class else @class,
-    counter: record.reset_to else record.reading else @counter,
+    counter: reset else @figure_read(entry) else @counter,
   }
 }
 
@@ -36,8 +47,9 @@ pub fn replay(entries: [Entry]) -> List<Step> {
   var stands = Map<Int, Stand>(), steps = List<Step>()
   for entry in entries {
     before = stands.get(entry.record.stand) else Stand {}
+    reading = before.figure_read(entry)
     after = before.after(entry)
-    steps.push(Step { line: entry.line, record: entry.record, before, after })
+    steps.push(Step { line: entry.line, record: entry.record, reading, before, after })
     stands[entry.record.stand] = after
   }
 

@@ -1,15 +1,19 @@
 // Finds the lines that leave a count in doubt, and the totals that each one affects.
-import ./board { Account, Step }
+import ./board { Account, Figure, Step }
 
 pub type Change = handover | class | reset
 
 pub type Fault =
   | unread(Change)  // A change was made with no reading.
+  | drop(from: Figure, to: Figure)
 
 pub data Problem { line: Int, stand: Int, fault: Fault, affected: List<Account> }
 
 // Returns the problems in the order of their lines.
-pub fn find(steps: [Step]) -> List<Problem> { steps.filter_map(step => unread_problem(step)) }
+pub fn find(steps: [Step]) -> List<Problem> {
+  reliance = Reliance.of(steps)
+  steps.filter_map(step => unread_problem(step) else counter_problem(step, reliance))
+}
 
 // The sheep on either side of an unread change can't be told apart, unless a reset gives those
 // after it a fresh start.
@@ -39,3 +43,34 @@ fn unread_change(step: Step) -> Change? {
   if step.before.class != step.after.class { return :class }
   if is_reset { :reset } else { none }
 }
+
+// When two figures disagree, either may be the wrong one, so whatever relies on them is affected.
+fn counter_problem(step: Step, reliance: Reliance) -> Problem? {
+  last = try step.before.counter
+  reading = try step.reading
+  if reading.value >= last.value { return none }
+
+  affected = reliance.accounts(last) + reliance.accounts(reading)
+  Problem { line: step.line, stand: step.record.stand, fault: :drop(last, reading), affected }
+}
+
+// The accounts whose totals are worked out from each figure.
+type Reliance { by_figure: Map<Figure, List<Account>> = Map() }
+
+fn Reliance.of(steps: [Step]) -> Reliance {
+  var reliance = Reliance {}
+  for step in steps {
+    account = step.before.account() else continue
+    if step.before.counter is some(figure) { reliance.add(figure, account) }
+    if step.reading is some(figure) { reliance.add(figure, account) }
+  }
+
+  reliance
+}
+
+fn Reliance.add(edit self, figure: Figure, account: Account) {
+  edit accounts = @by_figure.get_or_insert(figure, [])
+  if accounts.last() != account { accounts.push(account) }
+}
+
+fn Reliance.accounts(self, figure: Figure) -> List<Account> { @by_figure.get(figure) else [] }

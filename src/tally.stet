@@ -44,6 +44,6 @@ fn count_heads(steps: [Step]) -> Map<Account, i128> {
 
 // Returns how far the step's reading is above the counter's last figure.
 fn rise(step: Step) -> Int {
-  (some(last), some(reading)) = (step.before.counter, step.record.reading) else return 0
-  if reading > last { reading - last } else { 0 }
+  (some(last), some(reading)) = (step.before.counter, step.reading) else return 0
+  if reading.value > last.value { reading.value - last.value } else { 0 }
 }

@@ -116,3 +116,70 @@ test "setting up a vacant stand, or saying what's already so, needs no reading" 
     "stand 1: reads 9",
   ]) == ["Ana ewes 9"]
 }
+
+test "a drop withholds the total that was running, and not those clear of it" {
+  expect totals([
+    "stand 1: reads 0, shearer Ana, class rams",
+    "stand 2: reads 0, shearer Cy, class ewes",
+    "stand 1: reads 5, class ewes",
+    "stand 1: reads 40",
+    "stand 1: reads 12",
+    "stand 1: reads 30, shearer Ben",
+    "stand 1: reads 38",
+    "stand 2: reads 61",
+  ]) == ["Ana ewes withheld [5]", "Ana rams 5", "Ben ewes 8", "Cy ewes 61"]
+}
+
+test "the figure before a drop may be too high, so the shearer who finished on it waits" {
+  expect totals([
+    "stand 1: reads 0, shearer Ana, class ewes",
+    "stand 1: reads 90, shearer Ben # really 60",
+    "stand 1: reads 75",
+  ]) == ["Ana ewes withheld [3]", "Ben ewes withheld [3]"]
+}
+
+test "the figure after a drop may be too low, so the shearer who started on it waits" {
+  expect totals([
+    "stand 1: reads 100, shearer Ana, class ewes",
+    "stand 1: reads 20, shearer Ben # really 120",
+    "stand 1: reads 150",
+  ]) == ["Ana ewes withheld [2]", "Ben ewes withheld [2]"]
+}
+
+test "a figure that's written twice is doubted both times" {
+  expect totals([
+    "stand 1: reads 0, shearer Ana, class ewes",
+    "stand 1: reads 90, vacant",
+    "stand 1: reads 90, shearer Ben",
+    "stand 1: reads 75, vacant",
+    "stand 1: reads 75, shearer Cy",
+    "stand 1: reads 99",
+  ]) == ["Ana ewes withheld [4]", "Ben ewes withheld [4]", "Cy ewes withheld [4]"]
+}
+
+test "a drop's doubt stops at a reset" {
+  expect totals([
+    "stand 1: reads 0, shearer Ana, class ewes",
+    "stand 1: reads 50, reset to 50, shearer Ben",
+    "stand 1: reads 20, reset to 20, shearer Cy",
+    "stand 1: reads 27",
+  ]) == ["Ana ewes 50", "Ben ewes withheld [3]", "Cy ewes 7"]
+}
+
+test "a drop is noticed across a handover that has no reading" {
+  expect totals([
+    "stand 1: reads 0, shearer Ana, class ewes",
+    "stand 1: reads 90, shearer Ben",
+    "stand 1: shearer Cy",
+    "stand 1: reads 75",
+  ]) == ["Ana ewes withheld [4]", "Ben ewes withheld [3, 4]", "Cy ewes withheld [3, 4]"]
+}
+
+test "a total that's in doubt on one stand is withheld whole" {
+  expect totals([
+    "stand 1: reads 10, shearer Ana, class ewes",
+    "stand 1: reads 9, vacant",
+    "stand 2: reads 0, shearer Ana, class ewes",
+    "stand 2: reads 30",
+  ]) == ["Ana ewes withheld [2]"]
+}
