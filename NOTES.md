@@ -10,6 +10,9 @@ SPEC.md leaves these open. Each has the answer that the program gives today.
   Without one the sheep can't be split or counted, so it's treated like a handover that lacks one.
 - **Does a handover need a reading if the counter turns out not to have moved?** Yes. SPEC.md makes
   no exception.
+- **Whose are the sheep when a counter rises at a vacant stand?** Nobody's, until the sheet is
+  mended. The line is reported, and the totals just before and after are withheld. If a third
+  shearer was there unrecorded, that shearer's total is printed without those sheep.
 - **What does a line that can't be understood affect?** It could be about any stand or shearer, so
   no totals are printed. The same goes for a shearer who is left on two stands, since anybody might
   have had one of them.

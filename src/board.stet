@@ -13,6 +13,7 @@ pub data Stand {
   shearer: Text? = none,
   class: Text? = none,
   counter: Figure? = none,  // What the counter was last known to show.
+  was_held: Bool = false,   // Whether anybody has held the stand since then.
 }
 
 // One entry, with the state of its stand on either side of it.
@@ -36,10 +37,12 @@ fn Stand.after(self, entry: Entry) -> Stand {
   }
 
   reset = record.reset_to.map(value => Figure { value, line: entry.line, is_from_reset: true })
+  has_new_figure = record.reading is not none or reset is not none
   Stand {
     shearer,
     class: record.class else @class,
     counter: reset else @figure_read(entry) else @counter,
+    was_held: shearer is not none or (@was_held and not has_new_figure),
   }
 }
 

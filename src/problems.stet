@@ -6,6 +6,7 @@ pub type Change = handover | class | reset
 pub type Fault =
   | unread(Change)  // A change was made with no reading.
   | drop(from: Figure, to: Figure)
+  | rise_while_vacant(from: Figure, to: Figure)
 
 pub data Problem { line: Int, stand: Int, fault: Fault, affected: List<Account> }
 
@@ -48,10 +49,16 @@ fn unread_change(step: Step) -> Change? {
 fn counter_problem(step: Step, reliance: Reliance) -> Problem? {
   last = try step.before.counter
   reading = try step.reading
-  if reading.value >= last.value { return none }
+  fault: Fault = if reading.value < last.value {
+    :drop(last, reading)
+  } else if reading.value > last.value and not step.before.was_held {
+    :rise_while_vacant(last, reading)
+  } else {
+    return none
+  }
 
   affected = reliance.accounts(last) + reliance.accounts(reading)
-  Problem { line: step.line, stand: step.record.stand, fault: :drop(last, reading), affected }
+  Problem { line: step.line, stand: step.record.stand, fault, affected }
 }
 
 // The accounts whose totals are worked out from each figure.

@@ -183,3 +183,19 @@ test "a total that's in doubt on one stand is withheld whole" {
     "stand 2: reads 30",
   ]) == ["Ana ewes withheld [2]"]
 }
+
+test "a rise at a vacant stand may belong to the shearer before or after" {
+  expect totals([
+    "stand 1: reads 0, shearer Ana, class ewes",
+    "stand 1: reads 20, shearer Ben",
+    "stand 1: reads 30, vacant",
+    "stand 1: reads 35, shearer Cy",
+    "stand 1: reads 50",
+  ]) == ["Ana ewes 20", "Ben ewes withheld [4]", "Cy ewes withheld [4]"]
+}
+
+test "a rise at a stand that nobody ever took is still a problem" {
+  tally = settle(sheet.parse("stand 1: reads 0\nstand 1: reads 8"))
+  expect tally.totals.is_empty()
+  expect tally.problems is [Problem { line: 2, fault: :rise_while_vacant(_, _), .. }]
+}
