@@ -43,3 +43,4 @@ line, and the totals that it doesn't affect are still printed.
 | A stand changes hands, or a held stand changes class or is reset, with no reading **on that line**. | The total that was running, and the one that starts. A total that starts from a reset is safe, so `reset, shearer Ana` is enough at a vacant stand. |
 | A reading is below the counter's last figure. | Every total that was counted from or up to either figure, since either may be the wrong one. A reading that only repeats the last figure counts as that figure. |
 | A counter rises while its stand is vacant. | The same as for a drop. The rise is credited to nobody. |
+| The sheet ends with a stand held, and no reading after its last change of shearer or class, or none in the last run. | The total that was running. |

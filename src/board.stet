@@ -14,6 +14,8 @@ pub data Stand {
   class: Text? = none,
   counter: Figure? = none,  // What the counter was last known to show.
   was_held: Bool = false,   // Whether anybody has held the stand since then.
+  read_line: Int = 0,       // The line of the last reading.
+  changed_line: Int = 0,    // The line of the last change of shearer or class.
 }
 
 // One entry, with the state of its stand on either side of it.
@@ -36,13 +38,16 @@ fn Stand.after(self, entry: Entry) -> Stand {
     :shearer(name) => name
   }
 
+  class = record.class else @class
   reset = record.reset_to.map(value => Figure { value, line: entry.line, is_from_reset: true })
   has_new_figure = record.reading is not none or reset is not none
   Stand {
     shearer,
-    class: record.class else @class,
+    class,
     counter: reset else @figure_read(entry) else @counter,
     was_held: shearer is not none or (@was_held and not has_new_figure),
+    read_line: if record.reading is none { @read_line } else { entry.line },
+    changed_line: if shearer == @shearer and class == @class { @changed_line } else { entry.line },
   }
 }
 

@@ -1,5 +1,5 @@
 // Finds the lines that leave a count in doubt, and the totals that each one affects.
-import ./board { Account, Figure, Step }
+import ./board { Account, Figure, Stand, Step }
 
 pub type Change = handover | class | reset
 
@@ -7,13 +7,18 @@ pub type Fault =
   | unread(Change)  // A change was made with no reading.
   | drop(from: Figure, to: Figure)
   | rise_while_vacant(from: Figure, to: Figure)
+  | no_closing_reading
 
 pub data Problem { line: Int, stand: Int, fault: Fault, affected: List<Account> }
 
 // Returns the problems in the order of their lines.
-pub fn find(steps: [Step]) -> List<Problem> {
+pub fn find(steps: [Step], last_run_line: Int) -> List<Problem> {
   reliance = Reliance.of(steps)
-  steps.filter_map(step => unread_problem(step) else counter_problem(step, reliance))
+  found = steps.filter_map(step => unread_problem(step) else counter_problem(step, reliance))
+  unclosed = final_stands(steps)
+    .filter_map((number, stand) => { closing_problem(number, stand, last_run_line) })
+
+  (found + unclosed).sorted_by(problem => problem.line)
 }
 
 // The sheep on either side of an unread change can't be told apart, unless a reset gives those
@@ -59,6 +64,20 @@ fn counter_problem(step: Step, reliance: Reliance) -> Problem? {
 
   affected = reliance.accounts(last) + reliance.accounts(reading)
   Problem { line: step.line, stand: step.record.stand, fault, affected }
+}
+
+// A stand that's still held when the sheet ends has to have been read since its last change, and in
+// the last run. Otherwise its total would be short, with nothing to show for it.
+fn closing_problem(number: Int, stand: Stand, last_run_line: Int) -> Problem? {
+  account = try stand.account()
+  opened_line = max(stand.changed_line, last_run_line)
+  if stand.read_line > opened_line { return none }
+
+  Problem { line: opened_line, stand: number, fault: :no_closing_reading, affected: [account] }
+}
+
+fn final_stands(steps: [Step]) -> Map<Int, Stand> {
+  Map.of(steps, step => (step.record.stand, step.after))
 }
 
 // The accounts whose totals are worked out from each figure.

@@ -10,7 +10,7 @@ pub data Tally { totals: Map<Account, Total>, problems: List<Problem> }
 
 pub fn settle(written: Sheet) -> Tally {
   steps = board.replay(written.entries)
-  found = problems.find(steps)
+  found = problems.find(steps, written.last_run_line)
   var totals = Map<Account, Total>()
   for account, heads in count_heads(steps) { totals[account] = :heads(heads) }
   for account, lines in problem_lines(found) { totals[account] = :withheld(lines) }

@@ -199,3 +199,25 @@ test "a rise at a stand that nobody ever took is still a problem" {
   expect tally.totals.is_empty()
   expect tally.problems is [Problem { line: 2, fault: :rise_while_vacant(_, _), .. }]
 }
+
+test "a count that's never closed by a reading is withheld, and not shown as 0" {
+  expect totals([
+    "stand 1: reads 0, shearer Ana, class ewes",
+    "stand 2: reads 0, shearer Cy, class ewes",
+    "stand 1: reads 20, shearer Ben",
+    "stand 2: reads 30, class rams",
+  ]) == ["Ana ewes 20", "Ben ewes withheld [3]", "Cy ewes 30", "Cy rams withheld [4]"]
+}
+
+test "a held stand may go unread in any run but the last" {
+  expect totals([
+    "run 1",
+    "stand 1: reads 0, shearer Ana, class ewes",
+    "stand 2: reads 0, shearer Ben, class ewes",
+    "stand 3: reads 0, shearer Cy, class ewes",
+    "stand 2: reads 30",
+    "stand 3: reads 25, vacant",
+    "run 2",
+    "stand 1: reads 70, reset",
+  ]) == ["Ana ewes 70", "Ben ewes withheld [7]", "Cy ewes 25"]
+}
