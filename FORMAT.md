@@ -33,6 +33,20 @@ A sheet is a UTF-8 text file with one record on each line, in the order that thi
 | `class lambs` | Lambs are shorn at this stand from here on, whoever holds it. |
 | `reset`, `reset to 5` | The counter is set to 0, or to 5. |
 
+A swap is two handovers, in either order, each with its own stand's reading:
+
+    stand 1: reads 163, shearer Ben
+    stand 2: reads 48, shearer Ana
+
+## Mistakes that refuse the whole sheet
+
+These are reported with their lines, and no totals are printed.
+
+- A line doesn't follow the grammar.
+- A shearer takes a stand that has no class, from that line or an earlier one.
+- A shearer is left on two stands. When one takes a second stand, the next line about either of the
+  two has to hand over or vacate the first, and has to come before they take a third.
+
 ## Problems that withhold totals
 
 A total is one shearer's count of one class, over all stands. Each problem is reported with its

@@ -1,7 +1,8 @@
 // Credits each rise in a counter to an account, and withholds the totals that are in doubt.
 import ./board { Account, Step }
 import ./problems { Problem }
-import ./sheet { Sheet }
+import ./roster
+import ./sheet { Refused, Sheet }
 
 // A withheld total has the lines of its problems and no number, so a report can't show one.
 pub type Total = heads(i128) | withheld(List<Int>)
@@ -10,6 +11,9 @@ pub data Tally { totals: Map<Account, Total>, problems: List<Problem> }
 
 pub fn settle(written: Sheet) -> Tally {
   steps = board.replay(written.entries)
+  mistakes = roster.mistakes(steps)
+  if not mistakes.is_empty() { fail Refused { mistakes } }
+
   found = problems.find(steps, written.last_run_line)
   var totals = Map<Account, Total>()
   for account, heads in count_heads(steps) { totals[account] = :heads(heads) }

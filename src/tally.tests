@@ -221,3 +221,7 @@ test "a held stand may go unread in any run but the last" {
     "stand 1: reads 70, reset",
   ]) == ["Ana ewes 70", "Ben ewes withheld [7]", "Cy ewes 25"]
 }
+
+test "a sheet with a mistake in its roster has no totals" {
+  expect totals(["stand 1: reads 0, shearer Ana", "stand 1: reads 5"]) fails Refused { .. }
+}
