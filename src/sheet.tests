@@ -25,3 +25,23 @@ test "every unreadable line is reported" {
 
   panic("the sheet was accepted")
 }
+
+const day: [u8] = embed "../examples/day.txt"
+
+test "in a damaged sheet, each line is kept, reported, or says nothing about a stand" (
+  position: u16,
+  new_byte: u8,
+) {
+  var damaged = copy day
+  damaged[Int(position) % day.size] = new_byte
+  sheet = parse(damaged) catch refused {
+    expect not refused.mistakes.is_empty()
+    return
+  }
+
+  for index, text in damaged.split('\n').list() {
+    content = text.cut('#').0.trim().lower_ascii()
+    is_kept = sheet.entries.any(entry => entry.line == index + 1)
+    expect is_kept != (content.is_empty() or content.starts_with("run"))
+  }
+}
