@@ -1,5 +1,6 @@
 // Follows the board, which is the row of stands, through a sheet's entries.
 import ./line { Reading, Record }
+import ./rules
 import ./sheet { Entry }
 
 // What a total is kept for.
@@ -51,9 +52,36 @@ fn Stand.after(self, entry: Entry) -> Stand {
   }
 }
 
+// The stand is as these entries leave it.
+pub spec fn is_left_by(stand: Stand, entries: [Entry], number: Int) -> Bool {
+  stand.shearer == rules.shearer_on(entries, number)
+    and stand.class == rules.class_on(entries, number)
+    and stand.counter?.value == rules.counter_on(entries, number)
+}
+
+pub spec fn is_step_at(step: Step, entries: [Entry], at: Int) -> Bool {
+  0 <= at < entries.size
+    and step.line == entries[at].line
+    and step.record == entries[at].record
+    and step.reading?.value == step.record.reading
+    and is_left_by(step.before, entries[..at], step.record.stand)
+    and is_left_by(step.after, entries[..at + 1], step.record.stand)
+}
+
+pub spec fn is_replay(steps: [Step], entries: [Entry]) -> Bool {
+  steps.size == entries.size and every at, step in steps { is_step_at(step, entries, at) }
+}
+
 pub fn replay(entries: [Entry]) -> List<Step> {
+  claim is_replay(result, entries)
+
   var stands = Map<Int, Stand>(), steps = List<Step>()
-  for entry in entries {
+  for at, entry in entries {
+    invariant steps.size == at and every i, step in steps { is_step_at(step, entries, i) }
+    invariant every number: Int {
+      is_left_by(stands.get(number) else Stand {}, entries[..at], number)
+    }
+
     before = stands.get(entry.record.stand) else Stand {}
     reading = before.figure_read(entry)
     after = before.after(entry)

@@ -2,7 +2,8 @@
 import ./board { Account, Step }
 import ./problems { Problem }
 import ./roster
-import ./sheet { Refused, Sheet }
+import ./rules
+import ./sheet { Entry, Refused, Sheet }
 
 // A withheld total has the lines of its problems and no number, so a report can't show one.
 pub type Total = heads(i128) | withheld(List<Int>)
@@ -10,13 +11,27 @@ pub type Total = heads(i128) | withheld(List<Int>)
 pub data Tally { totals: Map<Account, Total>, problems: List<Problem> }
 
 pub fn settle(written: Sheet) -> Tally {
+  // A total is the sum of its own rises, and an account that has no total had none.
+  claim if succeeds {
+    every account: Account {
+      match result.totals.get(account) {
+        some(:heads(heads)) => heads == rules.earned(written.entries, account)
+        some(:withheld(_)) => true
+        none => rules.earned(written.entries, account) == 0
+      }
+    }
+  }
+
   steps = board.replay(written.entries)
   mistakes = roster.mistakes(steps)
   if not mistakes.is_empty() { fail Refused { mistakes } }
 
   found = problems.find(steps, written.last_run_line)
   var totals = Map<Account, Total>()
-  for account, heads in count_heads(steps) { totals[account] = :heads(heads) }
+  for account, heads in count_heads(steps, proof_only(written.entries)) {
+    totals[account] = :heads(heads)
+  }
+
   for account, lines in problem_lines(found) { totals[account] = :withheld(lines) }
 
   Tally { totals, problems: found }
@@ -36,9 +51,22 @@ fn problem_lines(found: [Problem]) -> Map<Account, List<Int>> {
 }
 
 // Totals are wider than readings, since resets let them grow past any one reading.
-fn count_heads(steps: [Step]) -> Map<Account, i128> {
+fn count_heads(steps: [Step], entries: ProofOnly<[Entry]>) -> Map<Account, i128> {
+  proved require board.is_replay(steps, entries)
+  claim every account: Account {
+    (result.get(account) else 0) == rules.earned(entries, account)
+  }
+
+  claim result.values().sum() == rules.shorn(entries)
+
   var heads = Map<Account, i128>()
-  for step in steps {
+  for at, step in steps {
+    invariant every each: Account {
+      (heads.get(each) else 0) == rules.earned(entries[..at], each)
+    }
+
+    invariant heads.values().sum() == rules.shorn(entries[..at])
+
     account = step.before.account() else continue
     heads.get_or_insert(account, 0) += rise(step)
   }
