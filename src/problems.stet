@@ -1,5 +1,7 @@
 // Finds the lines that leave a count in doubt, and the totals that each one affects.
 import ./board { Account, Figure, Stand, Step }
+import ./rules
+import ./sheet { Entry }
 
 pub type Change = handover | class | reset
 
@@ -11,8 +13,29 @@ pub type Fault =
 
 pub data Problem { line: Int, stand: Int, fault: Fault, affected: List<Account> }
 
+pub spec fn points_to(found: [Problem], entries: [Entry], at: Int) -> Bool {
+  0 <= at < entries.size and any problem in found { problem.line == entries[at].line }
+}
+
+pub spec fn affects(found: [Problem], account: Account) -> Bool {
+  any problem in found { problem.affected.has(account) }
+}
+
 // Returns the problems in the order of their lines.
-pub fn find(steps: [Step], last_run_line: Int) -> List<Problem> {
+pub fn find(steps: [Step], last_run_line: Int, entries: ProofOnly<[Entry]>) -> List<Problem> {
+  proved require board.is_replay(steps, entries)
+  claim every at in 0..steps.size {
+    if rules.is_drop(entries, at) or rules.is_unread_change(entries, at) {
+      points_to(result, entries, at)
+    }
+  }
+
+  claim every at in 0..steps.size {
+    every account: Account {
+      if rules.puts_in_doubt(entries, at, account) { affects(result, account) }
+    }
+  }
+
   reliance = Reliance.of(steps)
   found = steps.filter_map(step => unread_problem(step) else counter_problem(step, reliance))
   unclosed = final_stands(steps)
@@ -83,9 +106,19 @@ fn final_stands(steps: [Step]) -> Map<Int, Stand> {
 // The accounts whose totals are worked out from each figure.
 type Reliance { by_figure: Map<Figure, List<Account>> = Map() }
 
+spec fn Reliance.covers(self, step: Step) -> Bool {
+  account = step.before.account() else return true
+  figure = step.before.counter else return true
+  @accounts(figure).has(account)
+}
+
 fn Reliance.of(steps: [Step]) -> Reliance {
+  claim every step in steps { result.covers(step) }
+
   var reliance = Reliance {}
-  for step in steps {
+  for at, step in steps {
+    invariant every earlier in steps[..at] { reliance.covers(earlier) }
+
     account = step.before.account() else continue
     if step.before.counter is some(figure) { reliance.add(figure, account) }
     if step.reading is some(figure) { reliance.add(figure, account) }

@@ -52,3 +52,31 @@ pub spec fn shorn(entries: [Entry]) -> Int {
   is_worked = shearer_on(earlier, stand) is not none and class_on(earlier, stand) is not none
   shorn(earlier) + if is_worked { max(movement(earlier, last), 0) } else { 0 }
 }
+
+pub spec fn is_drop(entries: [Entry], at: Int) -> Bool {
+  0 <= at < entries.size and movement(entries[..at], entries[at]) < 0
+}
+
+// The entry has no reading, though it ends a count, or starts one other than from a reset.
+pub spec fn is_unread_change(entries: [Entry], at: Int) -> Bool {
+  if not (0 <= at < entries.size) { return false }
+  record = entries[at].record
+  outgoing = shearer_on(entries[..at], record.stand)
+  incoming = shearer_on(entries[..at + 1], record.stand)
+  is_new_class = class_on(entries[..at], record.stand) != class_on(entries[..at + 1], record.stand)
+  is_reset = record.reset_to is not none
+  ends_count = outgoing is not none and (incoming != outgoing or is_new_class or is_reset)
+  starts_count = incoming is not none and incoming != outgoing and not is_reset
+  record.reading is none and (ends_count or starts_count)
+}
+
+// The entry is a drop or an unread change in the account's own count. A drop puts its neighbors in
+// doubt too, which this leaves out.
+pub spec fn puts_in_doubt(entries: [Entry], at: Int, account: Account) -> Bool {
+  if not (0 <= at < entries.size) { return false }
+  record = entries[at].record
+  is_outgoing = is_working(entries[..at], record.stand, account)
+  is_incoming = is_working(entries[..at + 1], record.stand, account) and record.reset_to is none
+  (is_drop(entries, at) and is_outgoing)
+    or (is_unread_change(entries, at) and (is_outgoing or is_incoming))
+}

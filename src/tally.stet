@@ -10,6 +10,10 @@ pub type Total = heads(i128) | withheld(List<Int>)
 
 pub data Tally { totals: Map<Account, Total>, problems: List<Problem> }
 
+spec fn is_withheld(totals: Map<Account, Total>, account: Account) -> Bool {
+  totals.get(account) is some(:withheld(_))
+}
+
 pub fn settle(written: Sheet) -> Tally {
   // A total is the sum of its own rises, and an account that has no total had none.
   claim if succeeds {
@@ -22,23 +26,59 @@ pub fn settle(written: Sheet) -> Tally {
     }
   }
 
+  // Each drop, and each change that lacks a reading, is reported with its line.
+  claim if succeeds {
+    every at in 0..written.entries.size {
+      if rules.is_drop(written.entries, at) or rules.is_unread_change(written.entries, at) {
+        problems.points_to(result.problems, written.entries, at)
+      }
+    }
+  }
+
+  // Nobody is shown a number for a count that has one of those in it.
+  claim if succeeds {
+    every at in 0..written.entries.size {
+      every account: Account {
+        if rules.puts_in_doubt(written.entries, at, account) { is_withheld(result.totals, account) }
+      }
+    }
+  }
+
+  // A total is withheld exactly when a reported problem names it.
+  claim if succeeds {
+    every account: Account {
+      is_withheld(result.totals, account) == problems.affects(result.problems, account)
+    }
+  }
+
   steps = board.replay(written.entries)
   mistakes = roster.mistakes(steps)
   if not mistakes.is_empty() { fail Refused { mistakes } }
 
-  found = problems.find(steps, written.last_run_line)
-  var totals = Map<Account, Total>()
-  for account, heads in count_heads(steps, proof_only(written.entries)) {
-    totals[account] = :heads(heads)
+  found = problems.find(steps, written.last_run_line, proof_only(written.entries))
+  counted = count_heads(steps, proof_only(written.entries))
+  Tally { totals: withhold(counted, problem_lines(found)), problems: found }
+}
+
+fn withhold(counted: Map<Account, i128>, doubted: Map<Account, List<Int>>) -> Map<Account, Total> {
+  claim every account: Account {
+    match result.get(account) {
+      some(:heads(heads)) => not doubted.has(account) and counted.get(account) == heads
+      some(:withheld(_)) => doubted.has(account)
+      none => not doubted.has(account) and not counted.has(account)
+    }
   }
 
-  for account, lines in problem_lines(found) { totals[account] = :withheld(lines) }
-
-  Tally { totals, problems: found }
+  var totals = Map<Account, Total>()
+  for account, heads in counted { totals[account] = :heads(heads) }
+  for account, lines in doubted { totals[account] = :withheld(lines) }
+  totals
 }
 
 // Returns the lines of the problems that affect each account.
 fn problem_lines(found: [Problem]) -> Map<Account, List<Int>> {
+  claim every account: Account { result.has(account) == problems.affects(found, account) }
+
   var by_account = Map<Account, List<Int>>()
   for problem in found {
     for account in problem.affected {
