@@ -21,9 +21,23 @@ pub spec fn affects(found: [Problem], account: Account) -> Bool {
   any problem in found { problem.affected.has(account) }
 }
 
+// A reported drop or unread change is really there, on the line that's given.
+pub spec fn is_real(problem: Problem, entries: [Entry]) -> Bool {
+  match problem.fault {
+    :drop(_, _) => any at, entry in entries {
+      entry.line == problem.line and rules.is_drop(entries, at)
+    }
+    :unread(_) => any at, entry in entries {
+      entry.line == problem.line and rules.is_unread_change(entries, at)
+    }
+    :rise_while_vacant(_, _) | :no_closing_reading => true
+  }
+}
+
 // Returns the problems in the order of their lines.
 pub fn find(steps: [Step], last_run_line: Int, entries: ProofOnly<[Entry]>) -> List<Problem> {
   proved require board.is_replay(steps, entries)
+  claim every problem in result { is_real(problem, entries) }
   claim every at in 0..steps.size {
     if rules.is_drop(entries, at) or rules.is_unread_change(entries, at) {
       points_to(result, entries, at)

@@ -35,6 +35,11 @@ pub fn settle(written: Sheet) -> Tally {
     }
   }
 
+  // And neither is reported where there's none.
+  claim if succeeds {
+    every problem in result.problems { problems.is_real(problem, written.entries) }
+  }
+
   // Nobody is shown a number for a count that has one of those in it.
   claim if succeeds {
     every at in 0..written.entries.size {
