@@ -106,6 +106,7 @@ fn count_heads(steps: [Step], entries: ProofOnly<[Entry]>) -> Map<Account, i128>
 
   var heads = Map<Account, i128>()
   for at, step in steps {
+    // Each account has what the entries so far have earned it.
     invariant every each: Account {
       (heads.get(each) else 0) == rules.earned(entries[..at], each)
     }
