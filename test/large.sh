@@ -1,0 +1,28 @@
+#!/bin/sh
+# Runs sheets far longer than a season's through the built program, $PROGRAM.
+set -eu
+
+# Two shearers swap stands 50,000 times, with a reset each time, and Ana shears 3 to Ben's 2.
+awk 'BEGIN {
+  print "stand 0: reset, shearer Ana, class ewes"
+  print "stand 1: reset, shearer Ben, class ewes"
+  for (i = 0; i < 50000; i++) {
+    print "stand " i % 2 ": reads 3, reset, shearer Ben"
+    print "stand " (i + 1) % 2 ": reads 2, reset, shearer Ana"
+  }
+  print "stand 0: reads 0"
+  print "stand 1: reads 0"
+}' > swaps
+"$PROGRAM" swaps > out
+printf 'Shearer  Class    Head\nAna      ewes   150000\nBen      ewes   100000\n' | diff - out
+
+# Every line is a drop, and a handover to somebody new.
+awk 'BEGIN {
+  for (i = 50000; i > 0; i--) print "stand 1: reads " i ", shearer S" i ", class ewes"
+  print "stand 1: reads 0"
+}' > drops
+code=0
+"$PROGRAM" drops > out 2> err || code=$?
+[ "$code" = 1 ]
+[ "$(grep -c withheld out)" = 50000 ]
+[ "$(grep -c 'no reset noted' err)" = 50000 ]
