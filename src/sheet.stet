@@ -4,9 +4,17 @@ import ./line { Record }
 
 pub data Entry { line: Int, record: Record }
 
-pub data Sheet {
-  entries: List<Entry> = [],
-  last_run_line: Int = 0,  // This is 0 if the sheet marks no runs.
+pub type Sheet {
+  pub readonly entries: List<Entry> = [],
+  pub readonly last_run_line: Int = 0,  // This is 0 if the sheet marks no runs.
+}
+  // The tally tells figures apart by their lines, and compares lines to see which came first.
+  claim is_numbered_in_order(@entries) and @last_run_line >= 0
+
+pub spec fn is_numbered_in_order(entries: [Entry]) -> Bool {
+  every at, entry in entries {
+    entry.line > 0 and every before in 0..at { entries[before].line < entry.line }
+  }
 }
 
 // A mistake in the way a sheet is written. It could affect anybody, so such a sheet has no totals.
@@ -20,11 +28,56 @@ fn Spellings.first(edit self, name: Str) -> Text {
   @by_key.get_or_insert(unicode.name_key(name), name)
 }
 
+// The records are the same, apart from how a name is spelled.
+spec fn says_the_same(kept: Record, written: Record) -> Bool {
+  is_same_holder = match (kept.holder, written.holder) {
+    (:shearer(_), :shearer(_)) => true
+    else => kept.holder == written.holder
+  }
+
+  kept.stand == written.stand
+    and kept.reading == written.reading
+    and kept.reset_to == written.reset_to
+    and is_same_holder
+    and (kept.class is none) == (written.class is none)
+}
+
+pub fn parse(bytes: [u8]) -> Sheet { parse_lines(lines(bytes)) }
+
 // Fails with every line that can't be understood.
-pub fn parse(bytes: [u8]) -> Sheet {
-  var sheet = Sheet {}, mistakes = List<Mistake>()
+fn parse_lines(texts: [[u8]]) -> Sheet {
+  // No line is skipped: each is understood, and each record is kept under its line's number.
+  claim succeeds == every text in texts { line.parse(text) succeeds }
+  claim if succeeds {
+    every index, text in texts {
+      if line.parse(text) returns :record(written) {
+        any entry in result.entries {
+          entry.line == index + 1 and says_the_same(entry.record, written)
+        }
+      }
+    }
+  }
+
+  // And no record is made up.
+  claim if succeeds {
+    every entry in result.entries {
+      1 <= entry.line <= texts.size and line.parse(texts[entry.line - 1]) returns :record(_)
+    }
+  }
+
+  // The last run is the last line that starts one.
+  claim if succeeds {
+    last = result.last_run_line
+    last <= texts.size
+      and (last == 0 or line.parse(texts[last - 1]) returns :run)
+      and every index in last..texts.size { not (line.parse(texts[index]) returns :run) }
+  }
+
+  var entries = List<Entry>(), last_run_line = 0, mistakes = List<Mistake>()
   var shearers = Spellings {}, classes = Spellings {}
-  for index, text in lines(bytes) {
+  for index, text in texts {
+    invariant is_numbered_in_order(entries) and every entry in entries { entry.line <= index }
+
     parsed = line.parse(text) catch e {
       mistakes.push(Mistake { line: index + 1, reason: e.reason })
       continue
@@ -32,18 +85,18 @@ pub fn parse(bytes: [u8]) -> Sheet {
 
     match parsed {
       :blank => {}
-      :run => sheet.last_run_line = index + 1
+      :run => last_run_line = index + 1
       :record(written) => {
         var record = written
         if written.holder is :shearer(name) { record.holder = :shearer(shearers.first(name)) }
         if written.class is some(name) { record.class = classes.first(name) }
-        sheet.entries.push(Entry { line: index + 1, record })
+        entries.push(Entry { line: index + 1, record })
       }
     }
   }
 
   if not mistakes.is_empty() { fail Refused { mistakes } }
-  sheet
+  Sheet { entries, last_run_line }
 }
 
 // Splits at LF or CR LF, and drops the byte-order mark that some editors begin a file with.
