@@ -56,14 +56,15 @@ fn Stand.after(self, entry: Entry) -> Stand {
 pub spec fn is_left_by(stand: Stand, entries: [Entry], number: Int) -> Bool {
   stand.shearer == rules.shearer_on(entries, number)
     and stand.class == rules.class_on(entries, number)
-    and stand.counter?.value == rules.counter_on(entries, number)
+    and stand.counter == rules.figure_on(entries, number)
+    and stand.was_held == rules.was_held(entries, number)
 }
 
 pub spec fn is_step_at(step: Step, entries: [Entry], at: Int) -> Bool {
   0 <= at < entries.size
     and step.line == entries[at].line
     and step.record == entries[at].record
-    and step.reading?.value == step.record.reading
+    and step.reading == rules.figure_read(step.before.counter, entries[at])
     and is_left_by(step.before, entries[..at], step.record.stand)
     and is_left_by(step.after, entries[..at + 1], step.record.stand)
 }

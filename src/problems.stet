@@ -13,49 +13,110 @@ pub type Fault =
 
 pub data Problem { line: Int, stand: Int, fault: Fault, affected: List<Account> }
 
+// The problem gives the entry's line and stand, says what's wrong there, and names just the totals
+// that it puts in doubt.
+pub spec fn describes(problem: Problem, entries: [Entry], at: Int) -> Bool {
+  opaque
+  0 <= at < entries.size
+    and problem.line == entries[at].line
+    and problem.stand == entries[at].record.stand
+    and is_fault_at(problem.fault, entries, at)
+    and every account: Account {
+      problem.affected.has(account) == rules.puts_in_doubt(entries, at, account)
+    }
+}
+
+spec fn is_fault_at(fault: Fault, entries: [Entry], at: Int) -> Bool {
+  if not (0 <= at < entries.size) { return false }
+  stand = entries[at].record.stand
+  last = rules.figure_on(entries[..at], stand)
+  reading = rules.figure_read(last, entries[at])
+  change: Change = if rules.shearer_on(entries[..at], stand)
+      != rules.shearer_on(entries[..at + 1], stand) {
+    :handover
+  } else if rules.class_on(entries[..at], stand) != rules.class_on(entries[..at + 1], stand) {
+    :class
+  } else {
+    :reset
+  }
+
+  match fault {
+    :unread(named) => rules.is_unread_change(entries, at) and named == change
+    :drop(from, to) => rules.is_drop(entries, at) and last == from and reading == to
+    :rise_while_vacant(from, to) =>
+      rules.is_vacant_rise(entries, at) and last == from and reading == to
+    :no_closing_reading => false
+  }
+}
+
 pub spec fn points_to(found: [Problem], entries: [Entry], at: Int) -> Bool {
-  0 <= at < entries.size and any problem in found { problem.line == entries[at].line }
+  any problem in found { describes(problem, entries, at) }
 }
 
 pub spec fn affects(found: [Problem], account: Account) -> Bool {
   any problem in found { problem.affected.has(account) }
 }
 
-// A reported drop or unread change is really there, on the line that's given.
+// A reported problem is really there, on the line that's given.
 pub spec fn is_real(problem: Problem, entries: [Entry]) -> Bool {
-  match problem.fault {
-    :drop(_, _) => any at, entry in entries {
-      entry.line == problem.line and rules.is_drop(entries, at)
-    }
-    :unread(_) => any at, entry in entries {
-      entry.line == problem.line and rules.is_unread_change(entries, at)
-    }
-    :rise_while_vacant(_, _) | :no_closing_reading => true
-  }
+  problem.fault is :no_closing_reading
+    or any at in 0..entries.size { describes(problem, entries, at) }
 }
 
 // Returns the problems in the order of their lines.
 pub fn find(steps: [Step], last_run_line: Int, entries: ProofOnly<[Entry]>) -> List<Problem> {
   proved require board.is_replay(steps, entries)
   claim every problem in result { is_real(problem, entries) }
-  claim every at in 0..steps.size {
-    if rules.is_drop(entries, at) or rules.is_unread_change(entries, at) {
-      points_to(result, entries, at)
-    }
+  claim every at in 0..entries.size {
+    if rules.is_faulty(entries, at) { points_to(result, entries, at) }
   }
 
-  claim every at in 0..steps.size {
-    every account: Account {
-      if rules.puts_in_doubt(entries, at, account) { affects(result, account) }
-    }
-  }
-
-  reliance = Reliance.of(steps)
-  found = steps.filter_map(step => unread_problem(step) else counter_problem(step, reliance))
   unclosed = final_stands(steps)
     .filter_map((number, stand) => { closing_problem(number, stand, last_run_line) })
 
-  (found + unclosed).sorted_by(problem => problem.line)
+  (step_problems(steps, entries) + unclosed).sorted_by(problem => problem.line)
+}
+
+fn step_problems(steps: [Step], entries: ProofOnly<[Entry]>) -> List<Problem> {
+  proved require board.is_replay(steps, entries)
+  claim every problem in result {
+    any at in 0..entries.size { describes(problem, entries, at) }
+  }
+
+  claim every at in 0..entries.size {
+    if rules.is_faulty(entries, at) { points_to(result, entries, at) }
+  }
+
+  reliance = Reliance.of(steps, entries)
+  var found = List<Problem>()
+  for at, step in steps {
+    invariant every each in found {
+      any i in 0..at { describes(each, entries, i) }
+    }
+
+    invariant every i in 0..at {
+      if rules.is_faulty(entries, i) { points_to(found, entries, i) }
+    }
+
+    if step_problem(step, reliance, entries, proof_only(at)) is some(problem) {
+      found.push(problem)
+    }
+  }
+
+  found
+}
+
+fn step_problem(
+  step: Step,
+  reliance: Reliance,
+  entries: ProofOnly<[Entry]>,
+  at: ProofOnly<Int>,
+) -> Problem? {
+  proved require board.is_step_at(step, entries, at) and reliance.is_right_for(entries)
+  claim (result is not none) == rules.is_faulty(entries, at)
+  claim if result is some(problem) { describes(problem, entries, at) }
+
+  unread_problem(step) else counter_problem(step, reliance)
 }
 
 // The sheep on either side of an unread change can't be told apart, unless a reset gives those
@@ -120,18 +181,35 @@ fn final_stands(steps: [Step]) -> Map<Int, Stand> {
 // The accounts whose totals are worked out from each figure.
 type Reliance { by_figure: Map<Figure, List<Account>> = Map() }
 
-spec fn Reliance.covers(self, step: Step) -> Bool {
-  account = step.before.account() else return true
-  figure = step.before.counter else return true
-  @accounts(figure).has(account)
+spec fn uses_figure(step: Step, account: Account, figure: Figure) -> Bool {
+  step.before.shearer == account.shearer
+    and step.before.class == account.class
+    and (step.before.counter == figure or step.reading == figure)
 }
 
-fn Reliance.of(steps: [Step]) -> Reliance {
-  claim every step in steps { result.covers(step) }
+spec fn Reliance.lists(self, figure: Figure, account: Account) -> Bool {
+  @by_figure.get(figure) is some(accounts) and accounts.has(account)
+}
+
+spec fn Reliance.is_right_for(self, entries: [Entry]) -> Bool {
+  every figure: Figure {
+    every account: Account {
+      @lists(figure, account) == rules.relies_on(entries, account, figure)
+    }
+  }
+}
+
+fn Reliance.of(steps: [Step], entries: ProofOnly<[Entry]>) -> Reliance {
+  proved require board.is_replay(steps, entries)
+  claim result.is_right_for(entries)
 
   var reliance = Reliance {}
   for at, step in steps {
-    invariant every earlier in steps[..at] { reliance.covers(earlier) }
+    invariant every figure: Figure {
+      every each: Account {
+        reliance.lists(figure, each) == any i in 0..at { uses_figure(steps[i], each, figure) }
+      }
+    }
 
     account = step.before.account() else continue
     if step.before.counter is some(figure) { reliance.add(figure, account) }

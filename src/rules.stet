@@ -1,6 +1,6 @@
 // What a sheet means, for the claims to refer to. These look back through the entries each time,
 // and share no code with the tally.
-import ./board { Account }
+import ./board { Account, Figure }
 import ./line { Record }
 import ./sheet { Entry }
 
@@ -24,6 +24,49 @@ pub spec fn counter_on(entries: [Entry], stand: Int) -> Int? {
   if last.record.stand == stand and last.record.reset_to is some(value) { return value }
   if last.record.stand == stand and last.record.reading is some(value) { return value }
   counter_on(entries[..entries.size - 1], stand)
+}
+
+// The same figure, with the line that it was first written on.
+pub spec fn figure_on(entries: [Entry], stand: Int) -> Figure? {
+  claim result?.value == counter_on(entries, stand)
+
+  last = entries.last() else return none
+  earlier = figure_on(entries[..entries.size - 1], stand)
+  if last.record.stand != stand { return earlier }
+  if last.record.reset_to is some(value) {
+    return Figure { value, line: last.line, is_from_reset: true }
+  }
+
+  figure_read(earlier, last) else earlier
+}
+
+// The figure that the entry reads. A reading that repeats the counter's last figure is that figure.
+pub spec fn figure_read(last: Figure?, entry: Entry) -> Figure? {
+  value = entry.record.reading else return none
+  if last?.value == value { last } else { Figure { value, line: entry.line, is_from_reset: false } }
+}
+
+// The entry finds its counter last known at this figure, or reads it at this figure.
+pub spec fn spans(entries: [Entry], at: Int, figure: Figure) -> Bool {
+  if not (0 <= at < entries.size) { return false }
+  last = figure_on(entries[..at], entries[at].record.stand)
+  last == figure or figure_read(last, entries[at]) == figure
+}
+
+// Some of the account's sheep are counted from this figure, or up to it.
+pub spec fn relies_on(entries: [Entry], account: Account, figure: Figure) -> Bool {
+  any at, entry in entries {
+    is_working(entries[..at], entry.record.stand, account) and spans(entries, at, figure)
+  }
+}
+
+// Somebody has held the stand at some time since its counter was last read or reset.
+pub spec fn was_held(entries: [Entry], stand: Int) -> Bool {
+  last = entries.last() else return false
+  if shearer_on(entries, stand) is not none { return true }
+  has_figure = last.record.reading is not none or last.record.reset_to is not none
+  if last.record.stand == stand and has_figure { return false }
+  was_held(entries[..entries.size - 1], stand)
 }
 
 pub spec fn is_working(entries: [Entry], stand: Int, account: Account) -> Bool {
@@ -84,6 +127,12 @@ pub spec fn is_drop(entries: [Entry], at: Int) -> Bool {
   0 <= at < entries.size and movement(entries[..at], entries[at]) < 0
 }
 
+pub spec fn is_vacant_rise(entries: [Entry], at: Int) -> Bool {
+  0 <= at < entries.size
+    and movement(entries[..at], entries[at]) > 0
+    and not was_held(entries[..at], entries[at].record.stand)
+}
+
 // The entry has no reading, though it ends a count, or starts one other than from a reset.
 pub spec fn is_unread_change(entries: [Entry], at: Int) -> Bool {
   if not (0 <= at < entries.size) { return false }
@@ -97,13 +146,33 @@ pub spec fn is_unread_change(entries: [Entry], at: Int) -> Bool {
   record.reading is none and (ends_count or starts_count)
 }
 
-// The entry is a drop or an unread change in the account's own count. A drop puts its neighbors in
-// doubt too, which this leaves out.
-pub spec fn puts_in_doubt(entries: [Entry], at: Int, account: Account) -> Bool {
+// The account is counted from or up to one of the two figures that the entry compares.
+pub spec fn relies_on_either(entries: [Entry], at: Int, account: Account) -> Bool {
   if not (0 <= at < entries.size) { return false }
+  last = figure_on(entries[..at], entries[at].record.stand) else return false
+  reading = figure_read(last, entries[at]) else return false
+  relies_on(entries, account, last) or relies_on(entries, account, reading)
+}
+
+pub spec fn is_faulty(entries: [Entry], at: Int) -> Bool {
+  is_drop(entries, at) or is_vacant_rise(entries, at) or is_unread_change(entries, at)
+}
+
+// The entry is faulty, and the account's total can't be trusted because of it.
+pub spec fn puts_in_doubt(entries: [Entry], at: Int, account: Account) -> Bool {
+  if is_drop(entries, at) or is_vacant_rise(entries, at) {
+    return relies_on_either(entries, at, account)
+  }
+
+  if not is_unread_change(entries, at) { return false }
   record = entries[at].record
   is_outgoing = is_working(entries[..at], record.stand, account)
   is_incoming = is_working(entries[..at + 1], record.stand, account) and record.reset_to is none
-  (is_drop(entries, at) and is_outgoing)
-    or (is_unread_change(entries, at) and (is_outgoing or is_incoming))
+  is_outgoing or is_incoming
+}
+
+// Whoever else a drop puts in doubt, it includes the total that was running.
+pub proof fn drop_doubts_running_total(entries: [Entry], at: Int, account: Account) {
+  require is_drop(entries, at) and is_working(entries[..at], entries[at].record.stand, account)
+  claim puts_in_doubt(entries, at, account)
 }

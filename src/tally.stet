@@ -26,21 +26,22 @@ pub fn settle(written: Sheet) -> Tally {
     }
   }
 
-  // Each drop, and each change that lacks a reading, is reported with its line.
+  // Each drop, rise at a vacant stand and change that lacks a reading is reported with its line.
   claim if succeeds {
     every at in 0..written.entries.size {
-      if rules.is_drop(written.entries, at) or rules.is_unread_change(written.entries, at) {
+      if rules.is_faulty(written.entries, at) {
         problems.points_to(result.problems, written.entries, at)
       }
     }
   }
 
-  // And neither is reported where there's none.
+  // And none is reported where there's none.
   claim if succeeds {
     every problem in result.problems { problems.is_real(problem, written.entries) }
   }
 
-  // Nobody is shown a number for a count that has one of those in it.
+  // Nobody is shown a number for a count that has one of those in it, or that relies on either
+  // figure of a drop or a vacant rise.
   claim if succeeds {
     every at in 0..written.entries.size {
       every account: Account {
