@@ -52,12 +52,27 @@ fn Stand.after(self, entry: Entry) -> Stand {
   }
 }
 
+// The line of the stand's last reading, or 0 if it has had none.
+pub spec fn read_line(entries: [Entry], number: Int) -> Int {
+  last = entries.last() else return 0
+  if last.record.stand == number and last.record.reading is not none { return last.line }
+  read_line(entries[..entries.size - 1], number)
+}
+
+// Since the lines are in order, the last reading is the only one that needs to be kept.
+pub proof fn last_reading_is_latest(entries: [Entry], number: Int, line: Int) {
+  require sheet.is_numbered_in_order(entries) and line >= 0
+  claim (read_line(entries, number) > line) == rules.is_read_after(entries, number, line)
+}
+
 // The stand is as these entries leave it.
 pub spec fn is_left_by(stand: Stand, entries: [Entry], number: Int) -> Bool {
   stand.shearer == rules.shearer_on(entries, number)
     and stand.class == rules.class_on(entries, number)
     and stand.counter == rules.figure_on(entries, number)
     and stand.was_held == rules.was_held(entries, number)
+    and stand.read_line == read_line(entries, number)
+    and stand.changed_line == rules.changed_line(entries, number)
 }
 
 pub spec fn is_step_at(step: Step, entries: [Entry], at: Int) -> Bool {

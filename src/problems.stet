@@ -1,7 +1,7 @@
 // Finds the lines that leave a count in doubt, and the totals that each one affects.
 import ./board { Account, Figure, Stand, Step }
 import ./rules
-import ./sheet { Entry }
+import ./sheet { Entry, Sheet }
 
 pub type Change = handover | class | reset
 
@@ -57,24 +57,44 @@ pub spec fn affects(found: [Problem], account: Account) -> Bool {
   any problem in found { problem.affected.has(account) }
 }
 
-// A reported problem is really there, on the line that's given.
-pub spec fn is_real(problem: Problem, entries: [Entry]) -> Bool {
+// The problem says that its stand lacks a closing reading, as it does, and names just the total
+// that was running there.
+pub spec fn describes_unclosed(problem: Problem, written: Sheet) -> Bool {
+  opaque
   problem.fault is :no_closing_reading
-    or any at in 0..entries.size { describes(problem, entries, at) }
+    and rules.is_unclosed(written, problem.stand)
+    and problem.line == rules.opened_line(written, problem.stand)
+    and every account: Account {
+      problem.affected.has(account) == rules.is_working(written.entries, problem.stand, account)
+    }
+}
+
+pub spec fn points_to_unclosed(found: [Problem], written: Sheet, stand: Int) -> Bool {
+  any problem in found {
+    problem.stand == stand and describes_unclosed(problem, written)
+  }
+}
+
+// A reported problem is really there, just as it's described.
+pub spec fn is_real(problem: Problem, written: Sheet) -> Bool {
+  describes_unclosed(problem, written)
+    or any at in 0..written.entries.size { describes(problem, written.entries, at) }
 }
 
 // Returns the problems in the order of their lines.
-pub fn find(steps: [Step], last_run_line: Int, entries: ProofOnly<[Entry]>) -> List<Problem> {
-  proved require board.is_replay(steps, entries)
-  claim every problem in result { is_real(problem, entries) }
-  claim every at in 0..entries.size {
-    if rules.is_faulty(entries, at) { points_to(result, entries, at) }
+pub fn find(steps: [Step], written: Sheet) -> List<Problem> {
+  proved require board.is_replay(steps, written.entries)
+  claim every problem in result { is_real(problem, written) }
+  claim every at in 0..written.entries.size {
+    if rules.is_faulty(written.entries, at) { points_to(result, written.entries, at) }
   }
 
-  unclosed = final_stands(steps)
-    .filter_map((number, stand) => { closing_problem(number, stand, last_run_line) })
+  claim every stand: Int {
+    if rules.is_unclosed(written, stand) { points_to_unclosed(result, written, stand) }
+  }
 
-  (step_problems(steps, entries) + unclosed).sorted_by(problem => problem.line)
+  found = step_problems(steps, proof_only(written.entries)) + closing_problems(steps, written)
+  found.sorted_by(problem => problem.line)
 }
 
 fn step_problems(steps: [Step], entries: ProofOnly<[Entry]>) -> List<Problem> {
@@ -164,18 +184,50 @@ fn counter_problem(step: Step, reliance: Reliance) -> Problem? {
   Problem { line: step.line, stand: step.record.stand, fault, affected }
 }
 
+fn closing_problems(steps: [Step], written: Sheet) -> List<Problem> {
+  proved require board.is_replay(steps, written.entries)
+  claim every problem in result { describes_unclosed(problem, written) }
+  claim every stand: Int {
+    if rules.is_unclosed(written, stand) { points_to_unclosed(result, written, stand) }
+  }
+
+  final_stands(steps, proof_only(written.entries))
+    .filter_map((number, stand) => closing_problem(number, stand, written))
+}
+
 // A stand that's still held when the sheet ends has to have been read since its last change, and in
 // the last run. Otherwise its total would be short, with nothing to show for it.
-fn closing_problem(number: Int, stand: Stand, last_run_line: Int) -> Problem? {
+fn closing_problem(number: Int, stand: Stand, written: Sheet) -> Problem? {
+  proved require board.is_left_by(stand, written.entries, number)
+  claim (result is not none) == rules.is_unclosed(written, number)
+  claim if result is some(problem) {
+    problem.stand == number and describes_unclosed(problem, written)
+  }
+
   account = try stand.account()
-  opened_line = max(stand.changed_line, last_run_line)
+  opened_line = max(stand.changed_line, written.last_run_line)
+  proof board.last_reading_is_latest(written.entries, number, opened_line)
   if stand.read_line > opened_line { return none }
 
   Problem { line: opened_line, stand: number, fault: :no_closing_reading, affected: [account] }
 }
 
-fn final_stands(steps: [Step]) -> Map<Int, Stand> {
-  Map.of(steps, step => (step.record.stand, step.after))
+fn final_stands(steps: [Step], entries: ProofOnly<[Entry]>) -> Map<Int, Stand> {
+  proved require board.is_replay(steps, entries)
+  claim every number: Int {
+    board.is_left_by(result.get(number) else Stand {}, entries, number)
+  }
+
+  var stands = Map<Int, Stand>()
+  for at, step in steps {
+    invariant every number: Int {
+      board.is_left_by(stands.get(number) else Stand {}, entries[..at], number)
+    }
+
+    stands[step.record.stand] = step.after
+  }
+
+  stands
 }
 
 // The accounts whose totals are worked out from each figure.

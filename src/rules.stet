@@ -2,7 +2,7 @@
 // and share no code with the tally.
 import ./board { Account, Figure }
 import ./line { Record }
-import ./sheet { Entry }
+import ./sheet { Entry, Sheet }
 
 // Who holds the stand once these entries have happened.
 pub spec fn shearer_on(entries: [Entry], stand: Int) -> Text? {
@@ -175,4 +175,31 @@ pub spec fn puts_in_doubt(entries: [Entry], at: Int, account: Account) -> Bool {
 pub proof fn drop_doubts_running_total(entries: [Entry], at: Int, account: Account) {
   require is_drop(entries, at) and is_working(entries[..at], entries[at].record.stand, account)
   claim puts_in_doubt(entries, at, account)
+}
+
+// The line of the stand's last change of shearer or class, or 0 if it has had none.
+pub spec fn changed_line(entries: [Entry], stand: Int) -> Int {
+  last = entries.last() else return 0
+  earlier = entries[..entries.size - 1]
+  is_change = shearer_on(earlier, stand) != shearer_on(entries, stand)
+    or class_on(earlier, stand) != class_on(entries, stand)
+  if is_change { last.line } else { changed_line(earlier, stand) }
+}
+
+// A held stand needs a reading after this line: its last change, or the start of the last run.
+pub spec fn opened_line(written: Sheet, stand: Int) -> Int {
+  max(changed_line(written.entries, stand), written.last_run_line)
+}
+
+pub spec fn is_read_after(entries: [Entry], stand: Int, line: Int) -> Bool {
+  any entry in entries {
+    entry.record.stand == stand and entry.record.reading is not none and entry.line > line
+  }
+}
+
+// The sheet ends with the stand being worked, and no reading to close its count.
+pub spec fn is_unclosed(written: Sheet, stand: Int) -> Bool {
+  shearer_on(written.entries, stand) is not none
+    and class_on(written.entries, stand) is not none
+    and not is_read_after(written.entries, stand, opened_line(written, stand))
 }

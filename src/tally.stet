@@ -35,9 +35,18 @@ pub fn settle(written: Sheet) -> Tally {
     }
   }
 
-  // And none is reported where there's none.
+  // So is each stand that lacks a closing reading.
   claim if succeeds {
-    every problem in result.problems { problems.is_real(problem, written.entries) }
+    every stand: Int {
+      if rules.is_unclosed(written, stand) {
+        problems.points_to_unclosed(result.problems, written, stand)
+      }
+    }
+  }
+
+  // No problem is reported where there's none, or names a total that it doesn't put in doubt.
+  claim if succeeds {
+    every problem in result.problems { problems.is_real(problem, written) }
   }
 
   // Nobody is shown a number for a count that has one of those in it, or that relies on either
@@ -61,7 +70,7 @@ pub fn settle(written: Sheet) -> Tally {
   mistakes = roster.mistakes(steps)
   if not mistakes.is_empty() { fail Refused { mistakes } }
 
-  found = problems.find(steps, written.last_run_line, proof_only(written.entries))
+  found = problems.find(steps, written)
   counted = count_heads(steps, proof_only(written.entries))
   Tally { totals: withhold(counted, problem_lines(found)), problems: found }
 }
