@@ -81,6 +81,19 @@ pub spec fn is_real(problem: Problem, written: Sheet) -> Bool {
     or any at in 0..written.entries.size { describes(problem, written.entries, at) }
 }
 
+pub proof fn names_only_its_own_stand(problem: Problem, written: Sheet, account: Account) {
+  require is_real(problem, written) and problem.affected.has(account)
+  claim rules.has_worked(written.entries, problem.stand, account)
+
+  prove every at in 0..written.entries.size {
+    if describes(problem, written.entries, at) {
+      rules.has_worked(written.entries, problem.stand, account)
+    }
+  } by {
+    rules.doubt_stays_on_its_stand(written.entries, at, account)
+  }
+}
+
 // Returns the problems in the order of their lines.
 pub fn find(steps: [Step], written: Sheet) -> List<Problem> {
   proved require board.is_replay(steps, written.entries)

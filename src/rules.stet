@@ -203,3 +203,52 @@ pub spec fn is_unclosed(written: Sheet, stand: Int) -> Bool {
     and class_on(written.entries, stand) is not none
     and not is_read_after(written.entries, stand, opened_line(written, stand))
 }
+
+pub spec fn is_sound(written: Sheet) -> Bool {
+  (every at in 0..written.entries.size { not is_faulty(written.entries, at) })
+    and (every stand: Int { not is_unclosed(written, stand) })
+}
+
+pub spec fn is_in_doubt(written: Sheet, account: Account) -> Bool {
+  (any at in 0..written.entries.size { puts_in_doubt(written.entries, at, account) })
+    or (any stand: Int {
+      is_unclosed(written, stand) and is_working(written.entries, stand, account)
+    })
+}
+
+// The account's shearer held the stand under its class at some time.
+pub spec fn has_worked(entries: [Entry], stand: Int, account: Account) -> Bool {
+  any at in 0..=entries.size { is_working(entries[..at], stand, account) }
+}
+
+// A stand's figure comes from one of its own lines, so no other stand can share it.
+proof fn figure_is_own(entries: [Entry], stand: Int) {
+  claim if figure_on(entries, stand) is some(figure) {
+    any entry in entries { entry.record.stand == stand and entry.line == figure.line }
+  }
+}
+
+proof fn shared_figure_is_one_stand(entries: [Entry], a: Int, b: Int, figure: Figure) {
+  require sheet.is_numbered_in_order(entries)
+    and spans(entries, a, figure)
+    and spans(entries, b, figure)
+  claim entries[a].record.stand == entries[b].record.stand
+
+  figure_is_own(entries[..a], entries[a].record.stand)
+  figure_is_own(entries[..b], entries[b].record.stand)
+}
+
+pub proof fn doubt_stays_on_its_stand(entries: [Entry], at: Int, account: Account) {
+  require sheet.is_numbered_in_order(entries) and puts_in_doubt(entries, at, account)
+  claim has_worked(entries, entries[at].record.stand, account)
+
+  prove every other in 0..entries.size {
+    every figure: Figure {
+      if spans(entries, at, figure) and spans(entries, other, figure) {
+        entries[other].record.stand == entries[at].record.stand
+      }
+    }
+  } by {
+    shared_figure_is_one_stand(entries, at, other, figure)
+  }
+}

@@ -14,6 +14,13 @@ spec fn is_withheld(totals: Map<Account, Total>, account: Account) -> Bool {
   totals.get(account) is some(:withheld(_))
 }
 
+spec fn are_lines_of(lines: [Int], found: [Problem], account: Account) -> Bool {
+  every line: Int {
+    lines.has(line)
+      == any problem in found { problem.line == line and problem.affected.has(account) }
+  }
+}
+
 pub fn settle(written: Sheet) -> Tally {
   // A total is the sum of its own rises, and an account that has no total had none.
   claim if succeeds {
@@ -49,12 +56,24 @@ pub fn settle(written: Sheet) -> Tally {
     every problem in result.problems { problems.is_real(problem, written) }
   }
 
-  // Nobody is shown a number for a count that has one of those in it, or that relies on either
-  // figure of a drop or a vacant rise.
+  // A total is withheld if a problem puts it in doubt, and never otherwise.
   claim if succeeds {
-    every at in 0..written.entries.size {
-      every account: Account {
-        if rules.puts_in_doubt(written.entries, at, account) { is_withheld(result.totals, account) }
+    every account: Account {
+      is_withheld(result.totals, account) == rules.is_in_doubt(written, account)
+    }
+  }
+
+  // A sound sheet has no problems reported and nothing withheld, and any other has a problem.
+  claim if succeeds { result.problems.is_empty() == rules.is_sound(written) }
+  claim if succeeds and rules.is_sound(written) {
+    every account: Account { not is_withheld(result.totals, account) }
+  }
+
+  // Nobody's total waits on a stand where they never shore that class.
+  claim if succeeds {
+    every problem in result.problems {
+      every account in problem.affected {
+        rules.has_worked(written.entries, problem.stand, account)
       }
     }
   }
@@ -66,11 +85,26 @@ pub fn settle(written: Sheet) -> Tally {
     }
   }
 
+  // A withheld total gives the lines of those problems, and no others.
+  claim if succeeds {
+    every account: Account {
+      if result.totals.get(account) is some(:withheld(lines)) {
+        are_lines_of(lines, result.problems, account)
+      }
+    }
+  }
+
   steps = board.replay(written.entries)
   mistakes = roster.mistakes(steps)
   if not mistakes.is_empty() { fail Refused { mistakes } }
 
   found = problems.find(steps, written)
+  prove every problem in found {
+    every account in problem.affected { rules.has_worked(written.entries, problem.stand, account) }
+  } by {
+    problems.names_only_its_own_stand(problem, written, account)
+  }
+
   counted = count_heads(steps, proof_only(written.entries))
   Tally { totals: withhold(counted, problem_lines(found)), problems: found }
 }
@@ -79,7 +113,7 @@ fn withhold(counted: Map<Account, i128>, doubted: Map<Account, List<Int>>) -> Ma
   claim every account: Account {
     match result.get(account) {
       some(:heads(heads)) => not doubted.has(account) and counted.get(account) == heads
-      some(:withheld(_)) => doubted.has(account)
+      some(:withheld(lines)) => doubted.get(account) == lines
       none => not doubted.has(account) and not counted.has(account)
     }
   }
@@ -93,10 +127,24 @@ fn withhold(counted: Map<Account, i128>, doubted: Map<Account, List<Int>>) -> Ma
 // Returns the lines of the problems that affect each account.
 fn problem_lines(found: [Problem]) -> Map<Account, List<Int>> {
   claim every account: Account { result.has(account) == problems.affects(found, account) }
+  claim every account: Account { are_lines_of(result.get(account) else [], found, account) }
 
   var by_account = Map<Account, List<Int>>()
-  for problem in found {
-    for account in problem.affected {
+  for at, problem in found {
+    invariant every each: Account {
+      are_lines_of(by_account.get(each) else [], found[..at], each)
+    }
+
+    spec earlier = by_account
+    for position, account in problem.affected {
+      invariant every each: Account {
+        every line: Int {
+          (by_account.get(each) else []).has(line)
+            == ((earlier.get(each) else []).has(line)
+              or (line == problem.line and problem.affected[..position].has(each)))
+        }
+      }
+
       edit lines = by_account.get_or_insert(account, [])
       if lines.last() != problem.line { lines.push(problem.line) }
     }
