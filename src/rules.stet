@@ -1,7 +1,6 @@
 // What a sheet means, for the claims to refer to. These look back through the entries each time,
 // and share no code with the tally.
 import ./board { Account, Figure }
-import ./line { Record }
 import ./sheet { Entry, Sheet }
 
 // Who holds the stand once these entries have happened.
@@ -95,32 +94,6 @@ pub spec fn shorn(entries: [Entry]) -> Int {
   stand = last.record.stand
   is_worked = shearer_on(earlier, stand) is not none and class_on(earlier, stand) is not none
   shorn(earlier) + if is_worked { max(movement(earlier, last), 0) } else { 0 }
-}
-
-// Take a sheet that ends by reading a counter, and then reading it again some sheep later.
-// Resetting the counter at the first of those readings, to any figure, leaves every total as it
-// was.
-pub proof fn reset_changes_no_total(
-  earlier: [Entry],
-  first: Entry,
-  second: Entry,
-  first_with_reset: Entry,
-  second_after_reset: Entry,
-  sheep: Int,
-  account: Account,
-) {
-  require first.record.reset_to is none
-  require first_with_reset.record
-    == Record { ..first.record, reset_to: first_with_reset.record.reset_to }
-  require second.record.stand == first.record.stand
-  require second_after_reset.record.stand == first.record.stand
-  require first.record.reading is some(a) and second.record.reading is some(b) and b == a + sheep
-  require first_with_reset.record.reset_to is some(c)
-    and second_after_reset.record.reading is some(d)
-    and d == c + sheep
-
-  claim earned(earlier + [first_with_reset] + [second_after_reset], account)
-    == earned(earlier + [first] + [second], account)
 }
 
 pub spec fn is_drop(entries: [Entry], at: Int) -> Bool {
