@@ -1,6 +1,7 @@
 // Checks that a sheet says who is at each stand, and what they're shearing.
 import ./board { Step }
-import ./sheet { Mistake }
+import ./rules
+import ./sheet { Entry, Mistake }
 
 // A shearer has taken one stand, and the sheet has yet to take them off another. This is the state
 // between the two lines of a swap.
@@ -12,17 +13,69 @@ type Roster {
   mistakes: List<Mistake> = [],
 }
 
-// Returns the mistakes in the order of their lines.
-pub fn mistakes(steps: [Step]) -> List<Mistake> {
-  var roster = Roster {}
-  for step in steps {
-    if step.before.shearer is some(shearer) { roster.follow_holder(shearer, step) }
-    if step.after.shearer is some(shearer) and step.before.shearer != shearer {
-      roster.arrive(shearer, step)
+// What the roster says is so after the first `at` entries. Each of its mistakes is real, and so is
+// the one that a move will be if it isn't finished.
+spec fn Roster.is_true(self, entries: [Entry], at: Int) -> Bool {
+  0 <= at <= entries.size
+    and (every mistake in @mistakes { rules.is_mistaken_line(entries, mistake.line) })
+    and (every shearer, stand in @stands { rules.shearer_on(entries[..at], stand) == shearer })
+    and (every shearer, move in @moves {
+      move.from != move.to
+        and @stands.get(shearer) == move.to
+        and rules.shearer_on(entries[..at], move.from) == shearer
+        and (will_finish(entries, at, shearer, move) or rules.is_mistaken_line(entries, move.line))
+    })
+}
+
+// Until it finds a mistake, the roster knows of every stand that anybody holds.
+spec fn Roster.knows_every_holder(self, entries: [Entry], at: Int) -> Bool {
+  0 <= at <= entries.size and every stand: Int {
+    if @mistakes.is_empty() and rules.shearer_on(entries[..at], stand) is some(shearer) {
+      @stands.get(shearer) == stand or @moves.get(shearer)?.from == stand
     }
+  }
+}
+
+// The roster has no mistakes, and none of its moves will turn into one.
+spec fn Roster.is_clear(self, entries: [Entry], at: Int) -> Bool {
+  @mistakes.is_empty() and every shearer, move in @moves { will_finish(entries, at, shearer, move) }
+}
+
+spec fn will_finish(entries: [Entry], at: Int, shearer: Text, move: Move) -> Bool {
+  rules.is_move_finished(entries, at, shearer, move.from, move.to)
+}
+
+// Returns the mistakes in the order of their lines.
+pub fn mistakes(steps: [Step], entries: ProofOnly<[Entry]>) -> List<Mistake> {
+  proved require board.is_replay(steps, entries)
+  claim result.is_empty() == rules.has_no_mistake(entries)
+  claim every mistake in result { rules.is_mistaken_line(entries, mistake.line) }
+
+  var roster = Roster {}
+  for at, step in steps {
+    invariant roster.is_true(entries, at) and roster.knows_every_holder(entries, at)
+    invariant if roster.is_clear(entries, at) {
+      every earlier in 0..at { not rules.is_mistaken(entries, earlier) }
+    }
+
+    roster.follow(step, entries, proof_only(at))
   }
 
   (roster.mistakes + roster.moves.map(unfinished)).sorted_by(mistake => mistake.line)
+}
+
+fn Roster.follow(edit self, step: Step, entries: ProofOnly<[Entry]>, at: ProofOnly<Int>) {
+  proved require board.is_step_at(step, entries, at)
+  proved require @is_true(entries, at) and @knows_every_holder(entries, at)
+  claim @is_true(entries, at + 1)
+  claim @knows_every_holder(entries, at + 1)
+  claim if @is_clear(entries, at + 1) { (old self).is_clear(entries, at) }
+  claim if @is_clear(entries, at + 1) { not rules.is_mistaken(entries, at) }
+
+  if step.before.shearer is some(shearer) { @follow_holder(shearer, step) }
+  if step.after.shearer is some(shearer) and step.before.shearer != shearer {
+    @arrive(shearer, step)
+  }
 }
 
 // Takes note of a line about a stand that the shearer holds.
@@ -57,4 +110,56 @@ fn unfinished(shearer: Str, move: Move) -> Mistake {
   reason = "{shearer} takes stand {move.to} but is left on stand {move.from} too: "
     + "the next line about either stand must hand over or vacate stand {move.from}"
   Mistake { line: move.line, reason }
+}
+
+// No sheep go uncredited for want of a class.
+pub proof fn held_stand_has_class(entries: [Entry], at: Int, stand: Int) {
+  require rules.has_no_mistake(entries) and 0 <= at <= entries.size
+  require rules.shearer_on(entries[..at], stand) is not none
+  claim rules.class_on(entries[..at], stand) is not none
+  decreases at
+
+  prove not rules.is_mistaken(entries, at - 1)
+
+  if rules.shearer_on(entries[..at - 1], stand) is not none {
+    held_stand_has_class(entries, at - 1, stand)
+  }
+}
+
+// Nobody goes on being credited at two stands. While a shearer has two, a line about one of them
+// takes them off it, and the sheet doesn't end.
+pub proof fn nobody_works_two_stands(
+  entries: [Entry],
+  at: Int,
+  shearer: Text,
+  one: Int,
+  other: Int,
+) {
+  require rules.has_no_mistake(entries) and holds_both(entries, at, shearer, one, other)
+  claim at < entries.size
+  claim if entries.get(at)?.record.stand == one {
+    rules.shearer_on(entries[..at + 1], one) != shearer
+  }
+
+  two_stands_are_a_move(entries, at, shearer, one, other)
+}
+
+spec fn holds_both(entries: [Entry], at: Int, shearer: Text, one: Int, other: Int) -> Bool {
+  0 <= at <= entries.size
+    and one != other
+    and rules.shearer_on(entries[..at], one) == shearer
+    and rules.shearer_on(entries[..at], other) == shearer
+}
+
+proof fn two_stands_are_a_move(entries: [Entry], at: Int, shearer: Text, one: Int, other: Int) {
+  require rules.has_no_mistake(entries) and holds_both(entries, at, shearer, one, other)
+  claim rules.is_move_finished(entries, at, shearer, one, other)
+    or rules.is_move_finished(entries, at, shearer, other, one)
+  decreases at
+
+  prove not rules.is_mistaken(entries, at - 1)
+
+  if holds_both(entries, at - 1, shearer, one, other) {
+    two_stands_are_a_move(entries, at - 1, shearer, one, other)
+  }
 }

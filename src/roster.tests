@@ -9,7 +9,8 @@ fn mistaken_lines(later: [Str]) -> List<Int> {
     stand 3: reads 0, shearer Cy, class ewes
     {later.join("\n")}
     """
-  mistakes(board.replay(sheet.parse(text).entries)).map(mistake => mistake.line)
+  entries = sheet.parse(text).entries
+  mistakes(board.replay(entries), proof_only(entries)).map(mistake => mistake.line)
 }
 
 test "three shearers can rotate, with the lines in any order" {

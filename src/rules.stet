@@ -225,3 +225,43 @@ pub proof fn doubt_stays_on_its_stand(entries: [Entry], at: Int, account: Accoun
     shared_figure_is_one_stand(entries, at, other, figure)
   }
 }
+
+// The entry gives its stand to this shearer, who didn't have it before.
+pub spec fn takes(entries: [Entry], at: Int, shearer: Text) -> Bool {
+  0 <= at < entries.size
+    and shearer_on(entries[..at], entries[at].record.stand) != shearer
+    and shearer_on(entries[..at + 1], entries[at].record.stand) == shearer
+}
+
+// Reading on from `at`, the next entry about either stand takes the shearer off the first, and
+// comes before they take a third.
+pub spec fn is_move_finished(entries: [Entry], at: Int, shearer: Text, from: Int, to: Int) -> Bool {
+  decreases entries.size - at
+
+  if not (0 <= at < entries.size) { return false }
+  stand = entries[at].record.stand
+  if stand == from { return shearer_on(entries[..at + 1], from) != shearer }
+  if stand == to or takes(entries, at, shearer) { return false }
+  is_move_finished(entries, at + 1, shearer, from, to)
+}
+
+// A shearer takes a stand that has no class, or takes one and is left on another too.
+pub spec fn is_mistaken(entries: [Entry], at: Int) -> Bool {
+  if not (0 <= at < entries.size) { return false }
+  stand = entries[at].record.stand
+  shearer = shearer_on(entries[..at + 1], stand) else return false
+  is_left_on_another = any from: Int {
+    shearer_on(entries[..at], from) == shearer
+      and not is_move_finished(entries, at + 1, shearer, from, stand)
+  }
+
+  takes(entries, at, shearer) and (class_on(entries[..at + 1], stand) is none or is_left_on_another)
+}
+
+pub spec fn is_mistaken_line(entries: [Entry], line: Int) -> Bool {
+  any at, entry in entries { entry.line == line and is_mistaken(entries, at) }
+}
+
+pub spec fn has_no_mistake(entries: [Entry]) -> Bool {
+  every at in 0..entries.size { not is_mistaken(entries, at) }
+}

@@ -22,6 +22,16 @@ spec fn are_lines_of(lines: [Int], found: [Problem], account: Account) -> Bool {
 }
 
 pub fn settle(written: Sheet) -> Tally {
+  // A sheet is refused just if a shearer takes a stand with no class, or is left on two stands.
+  claim succeeds == rules.has_no_mistake(written.entries)
+
+  // A refusal points to at least one line, and only to lines where one of those happens.
+  claim if fails Refused(refused) {
+    not refused.mistakes.is_empty() and every mistake in refused.mistakes {
+      rules.is_mistaken_line(written.entries, mistake.line)
+    }
+  }
+
   // A total is the sum of its own rises, and an account that has no total had none.
   claim if succeeds {
     every account: Account {
@@ -95,7 +105,7 @@ pub fn settle(written: Sheet) -> Tally {
   }
 
   steps = board.replay(written.entries)
-  mistakes = roster.mistakes(steps)
+  mistakes = roster.mistakes(steps, proof_only(written.entries))
   if not mistakes.is_empty() { fail Refused { mistakes } }
 
   found = problems.find(steps, written)
