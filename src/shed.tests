@@ -1,6 +1,8 @@
 // A model of a shed. It counts each sheep as it's shorn, without looking at a counter, and writes
 // the sheet that its boss would. The tally has to get the same counts back from that sheet.
+import server/scenarios
 import ./board { Account }
+import ./printout { Message, Report }
 import ./sheet
 import ./tally
 
@@ -105,8 +107,12 @@ fn line_text(written: Written) -> Text {
   if parts.is_empty() { "" } else { "stand {note.stand}: {parts.join(", ")}" }
 }
 
-fn settle(written: [Written]) -> tally.Tally {
-  tally.settle(sheet.parse(written.map(line_text).join("\n")))
+fn sheet_text(written: [Written]) -> Text { written.map(line_text).join("\n") }
+
+fn settle(written: [Written]) -> tally.Tally { tally.settle(sheet.parse(sheet_text(written))) }
+
+fn Shed.true_totals(self) -> Map<Account, tally.Total> {
+  Map.of(@worked.keys(), ((account, _)) => (account, tally.Total.heads(@shorn.get(account) else 0)))
 }
 
 test "a faithful sheet gives every shearer exactly the sheep that they shore" (
@@ -115,12 +121,26 @@ test "a faithful sheet gives every shearer exactly the sheep that they shore" (
   shed = work_day(spells)
   settled = settle(shed.written)
   expect settled.problems.is_empty()
-  expect settled.totals == Map.of(shed.worked.keys(), ((account, _)) => {
-    (account, tally.Total.heads(shed.shorn.get(account) else 0))
+  expect settled.totals == shed.true_totals()
+}
+
+test "the command prints those counts, and nothing else" (spells: List<Spell>) with scenarios {
+  shed = work_day(spells)
+  printout.with_tool(() => {
+    expect printout.of(sheet_text(shed.written))
+      == :report(Report { totals: shed.true_totals(), messages: [] })
   })
 }
 
 type Slip = no_reading | no_reset | misread(Few)
+
+fn slipped(note: Note, slip: Slip) -> Note {
+  match slip {
+    :no_reading => Note { ..note, reading: none }
+    :no_reset => Note { ..note, reset_to: none }
+    :misread(few) => Note { ..note, reading: 7 * few }
+  }
+}
 
 // Tries the slip on each line in turn. A wrong figure that still climbs can't be noticed, and nor
 // can the loss of a stand's last line, which leaves a faithful sheet of a shorter day. Any other
@@ -130,11 +150,7 @@ test "after a slip is noticed, each total is right or withheld" (spells: List<Sp
   for at, written in shed.written {
     :note(note) = written else continue
     var flawed = copy shed.written
-    flawed[at] = :note(match slip {
-      :no_reading => Note { ..note, reading: none }
-      :no_reset => Note { ..note, reset_to: none }
-      :misread(few) => Note { ..note, reading: 7 * few }
-    })
+    flawed[at] = :note(slipped(note, slip))
 
     settled = settle(flawed)
     is_last_of_stand = at >= shed.written.size - 3
@@ -150,4 +166,83 @@ test "after a slip is noticed, each total is right or withheld" (spells: List<Sp
       }
     }
   }
+}
+
+// Makes each slip on one of the lines that it could happen on, which its number picks.
+fn with_slips(written: [Written], slips: [(u8, Slip)]) -> List<Written> {
+  var flawed = copy written
+  for (pick, slip) in slips {
+    var choices = List<(Int, Note)>()
+    for at, each in flawed {
+      if each is :note(note) and slipped(note, slip) != note {
+        choices.push((at, slipped(note, slip)))
+      }
+    }
+
+    if choices.is_empty() { continue }
+    (at, note) = choices[Int(pick) % choices.size]
+    flawed[at] = :note(note)
+  }
+
+  flawed
+}
+
+// Returns the stand's last figure on these lines, with how a message says where it's from.
+fn last_figure(written: [Written], stand: Int) -> (Int, Text)? {
+  var figure: (Int, Text)? = none
+  for at, each in written {
+    :note(note) = each else continue
+    if note.stand != stand { continue }
+    if note.reading is some(reading) and figure?.0 != reading {
+      figure = (reading, "line {at + 1}")
+    }
+
+    if note.reset_to is some(to) { figure = (to, "reset on line {at + 1}") }
+  }
+
+  figure
+}
+
+// Words the fault from the sheet alone, for a message that points to a line about its stand.
+fn fault_words(written: [Written], message: Message) -> Text {
+  :note(note) = written[message.line - 1] else panic("the message points to a heading")
+  expect note.stand == message.stand
+  if note.reading is some(reading) {
+    (last, source) = last_figure(written[..message.line - 1], note.stand) else panic("no figure")
+    if reading < last {
+      return "drops from {last} ({source}) to {reading} with no reset noted"
+    }
+
+    return "rises from {last} ({source}) to {reading} while vacant"
+  }
+
+  change = match note.change {
+    some(text) => if text.starts_with("class") { "changes class" } else { "changes hands" }
+    none => "is reset"
+  }
+
+  "{change} with no reading on this line"
+}
+
+test "the command prints what was settled, and each message is true of its line" (
+  spells: List<Spell>,
+  slips: List<(u8, Slip)>,
+) with scenarios {
+  flawed = with_slips(work_day(spells).written, slips)
+  settled = settle(flawed)
+  printout.with_tool(() => {
+    :report(report) = printout.of(sheet_text(flawed)) else panic("the sheet was refused")
+    expect report.totals == settled.totals
+    expect report.messages.size == settled.problems.size
+    for at, message in report.messages {
+      problem = settled.problems[at]
+      expect (message.line, message.stand) == (problem.line, problem.stand)
+      expect Set.of(message.withheld) == Set.of(problem.affected)
+      if problem.fault is :no_closing_reading {
+        expect message.what == "is held but has no reading after this line"
+      } else {
+        expect message.what == fault_words(flawed, message)
+      }
+    }
+  })
 }
