@@ -23,7 +23,17 @@ type Event =
 data Spell { sheep: [Few; 3], event: Event }
 
 data Station { shearer: Shearer?, class: Class, counter: Int }
-data Note { stand: Int, reading: Int?, change: Text?, reset_to: Int? }
+
+// The accounts aren't on the sheet. They're who really had the stand before and after the line.
+data Note {
+  stand: Int,
+  reading: Int?,
+  change: Text?,
+  reset_to: Int?,
+  outgoing: Account?,
+  incoming: Account?,
+}
+
 type Written = heading | note(Note)
 
 type Shed {
@@ -89,8 +99,19 @@ fn Shed.seat(edit self, stand: Int, shearer: Shearer?) {
 }
 
 fn Shed.note(edit self, stand: Int, take change: Text?, reset_to: Int? = none) {
-  @written.push(:note(Note { stand, reading: @stations[stand].counter, change, reset_to }))
-  if @account(stand) is some(account) { _ = @worked.add((account, stand)) }
+  reading = @stations[stand].counter
+  outgoing = notes_on(@written, [stand]).last()?.incoming
+  incoming = @account(stand)
+  @written.push(:note(Note { stand, reading, change, reset_to, outgoing, incoming }))
+  if incoming is some(account) { _ = @worked.add((account, stand)) }
+}
+
+fn notes_on(written: [Written], stands: [Int]) -> List<Note> {
+  written.filter_map(each => if each is :note(note) and stands.has(note.stand) {
+    note
+  } else {
+    none
+  })
 }
 
 fn Shed.account(self, stand: Int) -> Account? {
@@ -242,6 +263,68 @@ test "the command prints what was settled, and each message is true of its line"
         expect message.what == "is held but has no reading after this line"
       } else {
         expect message.what == fault_words(flawed, message)
+      }
+    }
+  })
+}
+
+// The counter's next figure is a reading below this one.
+fn drops_next(later: [Note], figure: Int?) -> Bool {
+  next = later.first_where(note => note.reading is not none or note.reset_to is not none)
+  (some(from), some(to)) = (figure, next?.reading) else return false
+  to < from
+}
+
+// Returns the accounts that a slip on this line may have made wrong, with nothing on the sheet to
+// show for it. That takes a wrong figure or a lost reset with no drop beside it, or the loss of a
+// stand's last reading.
+fn unseen_victims(faithful: Note, flawed: [Written], at: Int) -> List<Account?> {
+  :note(note) = flawed[at] else panic("a slip made a heading")
+  later = notes_on(flawed[at + 1..], [note.stand])
+  last = last_figure(flawed[..at], note.stand)?.0
+  var victims = List<Account?>()
+  if note.reading is none and later.is_empty() { victims.push(note.outgoing) }
+  if note.reset_to != faithful.reset_to and not drops_next(later, note.reading else last) {
+    victims.push(note.incoming)
+  }
+
+  if note.reading is some(reading) and reading != faithful.reading {
+    is_drop = last is some(figure) and reading < figure
+    is_counted_from = note.reset_to is none
+    if not is_drop and not (is_counted_from and drops_next(later, reading)) {
+      victims.push(note.outgoing)
+      if is_counted_from { victims.push(note.incoming) }
+    }
+  }
+
+  victims
+}
+
+type Slips = List<(u8, Slip)> where it.size <= 6
+
+test "with several slips, each printed total is right, unless a slip on it can't be seen" (
+  spells: List<Spell>,
+  slips: Slips,
+) with scenarios {
+  shed = work_day(spells)
+  flawed = with_slips(shed.written, slips)
+  var victims = List<Account?>(), slipped_stands = List<Int>()
+  for at, written in shed.written {
+    :note(note) = written else continue
+    if flawed[at] == written { continue }
+    victims.append(unseen_victims(note, flawed, at))
+    slipped_stands.push(note.stand)
+  }
+
+  printout.with_tool(() => {
+    :report(report) = printout.of(sheet_text(flawed)) else panic("the sheet was refused")
+    true_totals = shed.true_totals()
+    expect Set.of(report.totals.keys()) == Set.of(true_totals.keys())
+    for account, total in report.totals {
+      if total is :withheld(_) {
+        expect slipped_stands.any(stand => shed.worked.has((account, stand)))
+      } else if not victims.has(account) {
+        expect total == true_totals[account]
       }
     }
   })
