@@ -34,7 +34,7 @@ data Note {
   incoming: Account?,
 }
 
-type Written = heading | note(Note)
+type Written = blank | heading | note(Note)
 
 type Shed {
   stations: List<Station>,
@@ -120,6 +120,7 @@ fn Shed.account(self, stand: Int) -> Account? {
 }
 
 fn line_text(written: Written) -> Text {
+  if written is :blank { return "" }
   :note(note) = written else return "run 1"
   var parts = List<Text>()
   if note.reading is some(reading) { parts.push("reads {reading}") }
@@ -328,4 +329,76 @@ test "with several slips, each printed total is right, unless a slip on it can't
       }
     }
   })
+}
+
+fn is_handover(note: Note) -> Bool { note.outgoing?.shearer != note.incoming?.shearer }
+
+// The note says that somebody else has the stand, or that nobody does.
+fn replaces(note: Note, shearer: Text) -> Bool {
+  note.change is some(change) and not change.starts_with("class") and change != "shearer {shearer}"
+}
+
+// If the lost line was half of a move, returns the error for the shearer whom it leaves on two
+// stands. There's none if the next line about either happens to take them off the old one, since
+// that's just how a move is written.
+fn half_move_error(flawed: [Written], at: Int, lost: Note) -> Text? {
+  shearer = try lost.outgoing?.shearer
+  for beside in [at - 1, at + 1] {
+    some(:note(half)) = flawed.get(beside) else continue
+    if half.stand == lost.stand or not is_handover(half) or half.incoming?.shearer != shearer {
+      continue
+    }
+
+    next = notes_on(flawed[beside + 1..], [lost.stand, half.stand])[0]
+    if next.stand == lost.stand and replaces(next, shearer) { return none }
+    return "line {beside + 1}: {shearer} takes stand {half.stand} but is left on stand {lost.stand} too: "
+      + "the next line about either stand must hand over or vacate stand {lost.stand}"
+  }
+
+  none
+}
+
+// Loses each handover in turn. The sheet can't always show that, but it does for half of a move,
+// and for sheep at a stand that seems vacant. Nobody else's total can go wrong.
+test "a handover's lost line is caught where it can be, and wrongs no third shearer" (
+  spells: List<Spell>,
+) with scenarios {
+  shed = work_day(spells.first_items(8))
+  true_totals = shed.true_totals()
+  printout.with_tool(
+    () => for at, written in shed.written {
+      :note(lost) = written else continue
+      if not is_handover(lost) { continue }
+
+      var flawed = copy shed.written
+      flawed[at] = :blank
+      required_error = half_move_error(flawed, at, lost)
+      match printout.of(sheet_text(flawed)) {
+        :refusal(errors) => {
+          leaver = lost.outgoing?.shearer else panic("nobody was left on a stand")
+          expect errors.all(error => error.contains(": {leaver} takes stand"))
+          if required_error is some(error) { expect errors.has(error) }
+        }
+        :report(report) => {
+          expect required_error is none
+          is_unexplained = lost.outgoing is none
+            and notes_on(flawed[at..], [lost.stand])[0].reading != lost.reading
+          if is_unexplained {
+            expect report.messages.any(
+              each => each.stand == lost.stand and each.what.ends_with("while vacant")
+            )
+          }
+
+          for account, true_total in true_totals {
+            if [lost.outgoing?.shearer, lost.incoming?.shearer].has(account.shearer) { continue }
+            if report.totals[account] is :withheld(_) {
+              expect shed.worked.has((account, lost.stand))
+            } else {
+              expect report.totals[account] == true_total
+            }
+          }
+        }
+      }
+    }
+  )
 }
