@@ -21,6 +21,23 @@ data Options {
 Options is cli.Cli { file as "SHEET" }
 
 fn main() -> u8 {
+  // The only table that's written is that of the settled totals, so a refused sheet has none.
+  claim before io.write_stdout(table) {
+    last tally.settle returned settled and table == report.totals_table(settled.totals).bytes
+  }
+
+  // Once a sheet is settled, 0 and 1 mean that the table was written, and 0 that it has no
+  // problems.
+  claim every tally.settle(_) returned settled {
+    if io.write_stdout returned _ {
+      result == if settled.problems.is_empty() { 0 } else { 1 }
+    } else {
+      result == 3
+    }
+  }
+
+  claim if tally.settle failed _ or sheet.parse failed _ { result == 2 }
+
   options = cli.read<Options>("tally") catch e { return cli.report(e) }
   bytes = (io.reader_or_stdin(options.file?.path()).read_all()) catch e {
     return io.report(exit_refused, "tally: {e}")
