@@ -1,3 +1,5 @@
+import sim
+
 fn refusal(bytes: [u8]) -> Text {
   _ = parse(bytes) catch e { return e.reason }
   "accepted"
@@ -31,6 +33,28 @@ test "capitals, spacing and the order of the changes make no difference" {
 test "any reading reads back" (reading: Reading, reset_to: Reading) {
   expect parse("stand 1: reads {reading}, reset to {reset_to}")
     == :record(Record { stand: 1, reading, reset_to })
+}
+
+type StandNumber = Int where it >= 0
+
+test "any mix of parts reads back, with the changes in any order" (
+  stand: StandNumber,
+  reading: Reading?,
+  reset_to: Reading?,
+) {
+  holder = each(Holder.unchanged, :vacant, :shearer("Mary-Jo O'Neil 2"))
+  class: Text? = if each(true, false) { "2-tooth Ewes" } else { none }
+  var changes = List<Text>()
+  if holder is :vacant { changes.push("vacant") }
+  if holder is :shearer(name) { changes.push("shearer {name}") }
+  if class is some(name) { changes.push("class {name}") }
+  if reset_to is some(to) { changes.push("reset to {to}") }
+  for at in 1..changes.size { changes.swap(at, Sim.below(at + 1)) }
+  if reading is some(figure) { changes.insert(0, "reads {figure}") }
+  if changes.is_empty() { return }
+
+  expect parse("stand {stand}: {changes.join(", ")}")
+    == :record(Record { stand, reading, holder, class, reset_to })
 }
 
 test "a number is plain digits" {

@@ -17,6 +17,13 @@ test "a name keeps its first spelling" {
   expect sheet.entries[1].record == Record { stand: 2, holder: :shearer("Zoë"), class: "Ewes" }
 }
 
+test "names that differ by more than capitals stay apart, as do a shearer's and a class's" {
+  other = each("Zoe", "Zoë B", "Zo")
+  sheet = parse("stand 1: shearer Zoë, class Lamb\nstand 2: shearer {other}\nstand 3: shearer LAMB")
+  expect sheet.entries.map(entry => entry.record.holder)
+    == [:shearer("Zoë"), :shearer(other), :shearer("LAMB")]
+}
+
 test "every unreadable line is reported" {
   _ = parse("what\nstand 1: reads 4\nstand 1: reads four\n") catch e {
     expect e.mistakes.map(mistake => mistake.line) == [1, 3]
