@@ -78,6 +78,13 @@ test "a sheet with a mistake has no totals" with scenarios {
   })
 }
 
+test "a second sheet is refused, and not ignored" with scenarios {
+  with_tool(() => {
+    ran = run_command("day.txt day.txt")
+    expect (ran.exit_code, ran.stdout) == (2, "")
+  })
+}
+
 test "a missing file, and help" with scenarios {
   with_tool(() => {
     expect run_command("x")
