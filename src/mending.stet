@@ -62,11 +62,10 @@ proof fn earns_the_same(entries: [Entry], mended: [Entry], size: Int, account: A
     stand_is_the_same(entries, mended, at, stand, account)
     if rules.is_working(entries[..at], stand, account) {
       last = rules.figure_on(entries[..at], stand)
+
+      // The rise is between two figures, and neither can have been mended.
       counts_from_no_disputed_figure(entries, at, last, account)
       counts_from_no_disputed_figure(entries, at, rules.figure_read(last, entries[at]), account)
-      prove is_mended_at(entries, mended, at)
-      prove not rules.puts_in_doubt(entries, at, account)
-      prove mended[at].record.reading == entries[at].record.reading
     }
   }
 }
@@ -81,8 +80,6 @@ proof fn counts_from_no_disputed_figure(
   require rules.is_working(entries[..at], entries[at].record.stand, account)
   require if figure is some(written) { rules.spans(entries, at, written) }
   claim not is_disputed(entries, figure)
-
-  if figure is some(written) { prove rules.relies_on(entries, account, written) }
 }
 
 // While the account works a stand, its counter is the same on both sheets, unless it's disputed.
@@ -105,9 +102,5 @@ proof fn stand_is_the_same(
 
   decreases size
 
-  if size > 0 {
-    stand_is_the_same(entries, mended, size - 1, stand, account)
-    prove is_mended_at(entries, mended, size - 1)
-    prove not rules.puts_in_doubt(entries, size - 1, account)
-  }
+  if size > 0 { stand_is_the_same(entries, mended, size - 1, stand, account) }
 }

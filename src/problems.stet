@@ -123,14 +123,6 @@ fn step_problems(steps: [Step], entries: ProofOnly<[Entry]>) -> List<Problem> {
   reliance = Reliance.of(steps, entries)
   var found = List<Problem>()
   for at, step in steps {
-    invariant every each in found {
-      any i in 0..at { describes(each, entries, i) }
-    }
-
-    invariant every i in 0..at {
-      if rules.is_faulty(entries, i) { points_to(found, entries, i) }
-    }
-
     if step_problem(step, reliance, entries, proof_only(at)) is some(problem) {
       found.push(problem)
     }

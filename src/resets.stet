@@ -87,10 +87,7 @@ proof fn is_as_faulty(plain: [Entry], changed: [Entry], reset: Reset, at: Int) {
   require has_reset(plain, changed, reset) and 0 <= at < plain.size
   claim rules.is_faulty(changed, at) == rules.is_faulty(plain, at)
 
-  prove has_reset_at(plain, changed, reset, at)
-
   stand_is_the_same(plain, changed, reset, at, plain[at].record.stand)
-  stand_is_the_same(plain, changed, reset, at + 1, plain[at].record.stand)
 }
 
 proof fn earns_the_same(
@@ -105,7 +102,6 @@ proof fn earns_the_same(
   decreases size
 
   if size > 0 {
-    prove has_reset_at(plain, changed, reset, size - 1)
     earns_the_same(plain, changed, reset, size - 1, account)
     stand_is_the_same(plain, changed, reset, size - 1, plain[size - 1].record.stand)
   }
@@ -125,8 +121,5 @@ proof fn stand_is_the_same(plain: [Entry], changed: [Entry], reset: Reset, size:
   )
   decreases size
 
-  if size > 0 {
-    prove has_reset_at(plain, changed, reset, size - 1)
-    stand_is_the_same(plain, changed, reset, size - 1, stand)
-  }
+  if size > 0 { stand_is_the_same(plain, changed, reset, size - 1, stand) }
 }

@@ -119,8 +119,6 @@ pub proof fn held_stand_has_class(entries: [Entry], at: Int, stand: Int) {
   claim rules.class_on(entries[..at], stand) is not none
   decreases at
 
-  prove not rules.is_mistaken(entries, at - 1)
-
   if rules.shearer_on(entries[..at - 1], stand) is not none {
     held_stand_has_class(entries, at - 1, stand)
   }
@@ -156,8 +154,6 @@ proof fn two_stands_are_a_move(entries: [Entry], at: Int, shearer: Text, one: In
   claim rules.is_move_finished(entries, at, shearer, one, other)
     or rules.is_move_finished(entries, at, shearer, other, one)
   decreases at
-
-  prove not rules.is_mistaken(entries, at - 1)
 
   if holds_both(entries, at - 1, shearer, one, other) {
     two_stands_are_a_move(entries, at - 1, shearer, one, other)

@@ -207,6 +207,7 @@ proof fn shared_figure_is_one_stand(entries: [Entry], a: Int, b: Int, figure: Fi
     and spans(entries, b, figure)
   claim entries[a].record.stand == entries[b].record.stand
 
+  // The figure's line belongs to each of the two stands, and no two entries share a line.
   figure_is_own(entries[..a], entries[a].record.stand)
   figure_is_own(entries[..b], entries[b].record.stand)
 }

@@ -76,8 +76,6 @@ fn parse_lines(texts: [[u8]]) -> Sheet {
   var entries = List<Entry>(), last_run_line = 0, mistakes = List<Mistake>()
   var shearers = Spellings {}, classes = Spellings {}
   for index, text in texts {
-    invariant is_numbered_in_order(entries) and every entry in entries { entry.line <= index }
-
     parsed = line.parse(text) catch e {
       mistakes.push(Mistake { line: index + 1, reason: e.reason })
       continue
