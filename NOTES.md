@@ -16,6 +16,10 @@ SPEC.md leaves these open. Each has the answer that the program gives today.
 - **What does a line that can't be understood affect?** It could be about any stand or shearer, so
   no totals are printed. The same goes for a shearer who is left on two stands, since anybody might
   have had one of them.
+- **Can sheep be shorn between the two lines of a move?** Yes, since the sheet has no times. So if
+  half of a swap is lost, and the next line about either stand hands over or vacates the one whose
+  line was lost, it reads as a move. Nothing is reported, and the mover is credited at both stands
+  until that line.
 
 ## Rules that must always hold
 1. Every sheep is credited once, to the shearer who held the stand, under the class being shorn

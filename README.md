@@ -33,31 +33,64 @@ The table goes to standard output, and problems go to standard error.
 | 2 | The sheet can't be read or has a mistake in how it's written, or the command line is wrong. No totals are given. |
 | 3 | The table couldn't be written. |
 
-A wrong figure that still climbs looks like any other, as does an unrecorded reset if the counter
-has passed its old figure by the next reading. The command can't notice those.
+Some slips leave a sheet that could be the true record of another day, so the command can't notice
+them:
+
+- A wrong figure that still climbs, or an unrecorded reset if the counter has passed its old figure
+  by the next reading.
+- The loss of a stand's last reading, if it was already read in that run since its last change.
+- The loss of a handover's whole line, unless that leaves a shearer on two stands or a rise at a
+  vacant one. The sheep then go to the shearer before.
 
 ## What's proved
 
-These hold from the parsed records to the totals, for every sheet that isn't refused. The claims
-are on `settle` in src/tally.stet, in the terms that src/rules.stet defines.
+The proofs come in three stretches, and each holds for every input. src/rules.stet defines their
+terms, such as a drop or a total that's in doubt, and has to be read against FORMAT.md by eye.
 
+**From lines to records** (src/sheet.stet). These take the parser of a single line as given.
+
+- A sheet is refused if any line can't be understood. Otherwise every record is kept, in order,
+  with its line's number, stand and figures, and no other line becomes one.
+
+**From records to totals** (`settle` in src/tally.stet, unless another file is named).
+
+- The records are refused if a shearer takes a stand that has no class or is left on two stands,
+  and never otherwise. A refusal gives at least one line, and only lines where that happens.
+- On a sheet that's accepted, every held stand has a class. While a shearer has two stands, a line
+  about either takes them off it, and nobody ends with two (src/roster.stet).
 - A total that's given is exactly the sum of the rises that came while that shearer held a stand
   under that class. Nobody who has such a rise is left out.
-- A rise after a reset counts from the figure that the counter was reset to. Adding a reset to a
-  line that has a reading changes nobody's count at the next reading.
-- Every drop is reported with its line, and so is every handover, change of class or reset that
-  needs a reading and lacks one. Neither kind of problem is reported where there's none.
-- The total that was running at such a line is withheld. So is the one that an unread change
-  starts, unless it starts from a reset.
-- A total is withheld only if a reported problem names it.
+- A rise after a reset counts from the figure that the counter was reset to. Take any line that has
+  a reading, add a reset to it, and move that counter's later readings to match, up to its next
+  reset. Nobody's count changes, and the sheet has a problem afterward only if it had one before
+  (src/resets.stet). Where it has a drop or a vacant rise, a reset can change what's withheld.
+- Every drop, rise at a vacant stand, change that needs a reading and lacks one, and missing closing
+  reading is reported, with its line, its stand and any figures. Nothing else is.
+- Each problem names just the totals that FORMAT.md says it withholds. For a drop or a vacant rise,
+  that includes the shearers before and after who rely on either figure.
+- A total is withheld if a problem names it, and never otherwise, and it has those problems' lines.
+  So a sheet with no problems has nothing withheld, and a problem never holds up a total that wasn't
+  worked on its stand.
+- A total that's given stays the same however the reported figures are mended: by giving a change
+  the reading that it lacks, by rewriting either figure of a drop or a vacant rise, or by noting a
+  reset on such a figure's line (src/mending.stet). That doesn't cover adding a line, or changing a
+  shearer or a class.
+
+**From totals to the exit code** (src/main.stet). These take the table's layout as given.
+
+- The table that's written is made from the settled totals. A refused sheet exits with 2. Any other
+  exits with 3 if its table can't be written, or else with 1 if it has a problem and 0 if not.
 
 ## What's only tested
 
-- Parsing, which sheets are refused, and the printed table and messages.
-- That a drop also withholds the totals before and after it that rely on its figures, and that no
-  problem names a total that it can't have touched.
-- Reporting a rise at a vacant stand, and a missing closing reading.
+- Reading the file, splitting it into lines, parsing each one, and matching the spellings of a name.
+- That each problem and mistake is printed, their wording and order, and the table's rows.
+- That a shearer who shore nothing has a row with 0, and that nobody else has an empty row.
+- That the rules themselves give each shearer the sheep that they really shore.
 
 src/shed.tests simulates a shed, counts its sheep one by one, and checks the tally against those
-counts, both on a faithful sheet and with a slip on each line in turn. Arithmetic is checked for
-overflow at run time.
+counts. It runs the real command, and reads back the table, the messages and the exit code, for a
+faithful sheet, one with several slips, and one that has lost a handover's line. It excuses a wrong
+total only for the slips above that can't be noticed.
+
+Arithmetic and indexes are checked at run time. It isn't proved that the command never panics.
