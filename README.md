@@ -40,7 +40,8 @@ them:
   by the next reading.
 - The loss of a stand's last reading, if it was already read in that run since its last change.
 - The loss of a handover's whole line, unless that leaves a shearer on two stands or a rise at a
-  vacant one. The sheep then go to the shearer before.
+  vacant one. The sheep then go to the shearer before. Half of a swap can also pass for a move, as
+  NOTES.md explains.
 
 ## What's proved
 
