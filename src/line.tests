@@ -94,6 +94,11 @@ test "a forgotten comma can't hide a change in a name" {
   expect refusal("stand 1: shearer Standish") == "accepted"
 }
 
+test "an invisible character isn't a name, and doesn't hide a forgotten comma" {
+  part = each("shearer \u{200b}", "shearer Ben cla\u{ad}ss lambs")
+  expect refusal("stand 1: reads 4, {part}") != "accepted"
+}
+
 test "a line is plain text" {
   expect refusal([0xff]) == "the line isn't UTF-8 text"
   expect refusal(each("# day 1\rstand 1: reads 4", "stand 1: shearer \u{1b}[2J"))
