@@ -16,7 +16,9 @@ A sheet is a UTF-8 text file with one record on each line, in the order that thi
     change  = "shearer" NAME | "vacant" | "class" NAME | "reset" [ "to" NUMBER ]
 
 - Capitals and extra spaces or tabs make no difference, even in names. Lines end in LF or CR LF,
-  and no other control character is allowed.
+  and no other control character is allowed, nor a mark that changes the direction of text.
+- Other characters that Unicode lists as invisible, such as zero-width spaces, joiners and soft
+  hyphens, are dropped before a line is read.
 - A NUMBER is made of the digits 0 to 9 alone, and is below 2^63.
 - A NAME is one or more words, with no `,`, `:` or `#`. So that a forgotten comma can't hide a
   change, it can't contain the word `stand`, `reads`, `shearer`, `vacant`, `class` or `reset`.

@@ -35,8 +35,8 @@ SPEC.md leaves these open. Each has the answer that the program gives today.
 - FORMAT.md has the rules of the sheet: its grammar, what refuses it, and what each problem withholds.
 - The order of the lines says when things happened. A run's number is only a label, and a time of
   day can go in a comment.
-- A name is printed as it was first spelled. Rows are in order of shearer and then class, ignoring
-  capitals.
+- A name is printed as it was first spelled, less any invisible characters. Rows are in order of
+  shearer and then class, ignoring capitals.
 - A shearer who held a stand under a class and shore nothing has a row with 0.
 - A sheet with no shearers prints the table's heading alone, and exits with 0.
 - Lines that don't follow the grammar are reported first. Other mistakes show once those are mended.

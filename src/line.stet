@@ -31,7 +31,7 @@ pub fn parse(bytes: [u8]) -> Line {
     fail unreadable("the line has a control character in it")
   }
 
-  (content, _) = text.cut('#')
+  content = visible(text.cut('#').0)
   (heading, parts) = content.cut(':')
   match (lower_words(heading)[..], parts) {
     ([], none) => :blank
@@ -42,6 +42,12 @@ pub fn parse(bytes: [u8]) -> Line {
     (["stand", number], some(listed)) => :record(parse_record(parse_number(number), listed))
     else => fail unreadable(`expected a line like "run 1" or "stand 1: reads 40"`)
   }
+}
+
+// Drops such characters as zero-width spaces and soft hyphens, which come along with pasted text.
+fn visible(text: Str) -> Text {
+  if text.is_ascii() { return text }
+  unicode.split_where(text, unicode.is_default_ignorable).join("")
 }
 
 fn parse_record(stand: Int, parts: Str) -> Record {
