@@ -24,6 +24,12 @@ test "names that differ by more than capitals stay apart, as do a shearer's and 
     == [:shearer("Zoë"), :shearer(other), :shearer("LAMB")]
 }
 
+test "an apostrophe, a hyphen, a space and none of them make four names" {
+  names: List<Text> = ["O'Neil", "O-Neil", "O Neil", "ONeil"]
+  sheet = parse(names.map(name => "stand 1: shearer {name}").join("\n"))
+  for at, name in names { expect sheet.entries[at].record.holder == :shearer(name) }
+}
+
 test "every unreadable line is reported" {
   _ = parse("what\nstand 1: reads 4\nstand 1: reads four\n") catch e {
     expect e.mistakes.map(mistake => mistake.line) == [1, 3]

@@ -1,4 +1,5 @@
 // A sheet has to mean what it looks like, so these compare one with a copy that looks the same.
+import sim
 import unicode
 import server/scenarios { run_command }
 import ./printout
@@ -60,5 +61,39 @@ test "nor does one at any place in the last line" with scenarios {
       char = invisible[at % invisible.size][0]
       expect run_command("", input: "{day}{last[..at]}{char}{last[at..]}") == plain
     }
+  })
+}
+
+const apostrophes: Str = "'\u{2018}\u{2019}\u{2bb}\u{2bc}`\u{b4}"
+const hyphens: Str = "-\u{2010}\u{2011}\u{2012}\u{2013}\u{2014}\u{2015}\u{2212}"
+
+// Types each apostrophe and hyphen in the way that `pick` chooses, out of so many. 0 is the plain
+// one.
+fn retyped(text: Str, pick: fn(Int) -> Int) -> Text {
+  var typed = ""
+  for char in text.chars {
+    var ways: List<Char> = [char]
+    for kind in [apostrophes, hyphens] {
+      if kind.char_list().has(char) { ways = kind.char_list() }
+    }
+
+    typed.push_char(ways[pick(ways.size)])
+  }
+
+  typed
+}
+
+test "how apostrophes and hyphens are typed changes no total and no message" with scenarios {
+  plain = (day + each(last_lines))
+    .replace("Ana", "'Ana-Mele O'Neil")
+    .replace("Ben", "Ana-Mele ONeil")
+    .replace("ewes", "2-tooths")
+  typed = retyped(plain, ways => Sim.below(ways))
+  printout.with_tool(() => {
+    expected = run_command("", input: plain)
+    ran = run_command("", input: typed)
+    expect retyped(ran.stdout, _ => 0) == expected.stdout
+    expect retyped(ran.stderr, _ => 0) == expected.stderr
+    expect ran.exit_code == expected.exit_code
   })
 }
