@@ -19,6 +19,9 @@ A sheet is a UTF-8 text file with one record on each line, in the order that thi
   and no other control character is allowed, nor a mark that changes the direction of text.
 - Other characters that Unicode lists as invisible, such as zero-width spaces, joiners and soft
   hyphens, are dropped before a line is read.
+- In a name, the apostrophes `` ' ‘ ’ ʻ ʼ ` ´ `` all count as one, and so do the hyphen, the dashes
+  U+2010 to U+2015 and the minus sign. Any other difference, such as an accent, makes another name.
+  The capital of `i` is taken to be `I`, so the Turkish `Işık` and `IŞIK` are two names.
 - A NUMBER is made of the digits 0 to 9 alone, and is below 2^63.
 - A NAME is one or more words, with no `,`, `:` or `#`. So that a forgotten comma can't hide a
   change, it can't contain the word `stand`, `reads`, `shearer`, `vacant`, `class` or `reset`.

@@ -1,6 +1,7 @@
 // Words the totals and the problems.
 import unicode
 import ./board { Account, Figure }
+import ./names
 import ./problems { Change, Problem }
 import ./tally { Total }
 
@@ -34,8 +35,8 @@ pub fn problem_message(problem: Problem) -> Text {
   if problem.affected.is_empty() { return message }
 
   accounts = in_order(Set.of(problem.affected).keys())
-  names = accounts.map(account => "{account.shearer} ({account.class})")
-  "{message}; withheld: {names.join(", ")}"
+  listed = accounts.map(account => "{account.shearer} ({account.class})")
+  "{message}; withheld: {listed.join(", ")}"
 }
 
 table describe_change(change: Change) -> Str {
@@ -49,6 +50,6 @@ fn describe_figure(figure: Figure) -> Text {
 }
 
 fn in_order(accounts: [Account]) -> List<Account> {
-  keyed = accounts.map(each => (unicode.name_key(each.shearer), unicode.name_key(each.class), each))
+  keyed = accounts.map(each => (names.key(each.shearer), names.key(each.class), each))
   keyed.sorted_by(each => (each.0[..], each.1[..])).map(each => each.2)
 }

@@ -1,6 +1,6 @@
 // Reads a whole tally sheet into numbered records.
-import unicode
 import ./line { Record }
+import ./names { Spellings }
 
 pub data Entry { line: Int, record: Record }
 
@@ -20,13 +20,6 @@ pub spec fn is_numbered_in_order(entries: [Entry]) -> Bool {
 // A mistake in the way a sheet is written. It could affect anybody, so such a sheet has no totals.
 pub data Mistake { line: Int, reason: Text }
 pub data Refused { mistakes: List<Mistake> }
-
-// The first spelling of each name, so that "Ana" and "ANA" are one shearer.
-type Spellings { by_key: Map<Text, Text> = Map() }
-
-fn Spellings.first(edit self, name: Str) -> Text {
-  @by_key.get_or_insert(unicode.name_key(name), name)
-}
 
 // The records are the same, apart from how a name is spelled.
 spec fn says_the_same(kept: Record, written: Record) -> Bool {
@@ -74,7 +67,7 @@ fn parse_lines(texts: [[u8]]) -> Sheet {
   }
 
   var entries = List<Entry>(), last_run_line = 0, mistakes = List<Mistake>()
-  var shearers = Spellings {}, classes = Spellings {}
+  var shearers = Spellings(), classes = Spellings()
   for index, text in texts {
     parsed = line.parse(text) catch e {
       mistakes.push(Mistake { line: index + 1, reason: e.reason })

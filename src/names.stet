@@ -1,0 +1,26 @@
+// Decides which spellings are the same shearer, or the same class.
+import unicode
+
+// Two spellings are one name if they have the same key.
+pub fn key(name: Str) -> Text {
+  var plain = ""
+  for char in unicode.name_key(name).chars { plain.push_char(plain_punctuation(char)) }
+  plain
+}
+
+// Keyboards and editors differ in which apostrophe or hyphen they give. U+02BB is the okina of
+// Polynesian names, which is often typed as an apostrophe.
+fn plain_punctuation(char: Char) -> Char {
+  match char {
+    '\u{2018}' | '\u{2019}' | '\u{2bb}' | '\u{2bc}' | '`' | '\u{b4}' => '\''
+    '\u{2010}'..='\u{2015}' | '\u{2212}' => '-'
+    else => char
+  }
+}
+
+// The first spelling of each name, so that "Ana" and "ANA" are one shearer.
+pub type Spellings { by_key: Map<Text, Text> }
+
+pub fn Spellings.new() -> Spellings { Spellings { by_key: Map() } }
+
+pub fn Spellings.first(edit self, name: Str) -> Text { @by_key.get_or_insert(key(name), name) }
