@@ -20,7 +20,17 @@ fn plain_punctuation(char: Char) -> Char {
 
 // The first spelling of each name, so that "Ana" and "ANA" are one shearer.
 pub type Spellings { by_key: Map<Text, Text> }
+  claim every filed_under, spelling in @by_key { key(spelling) == filed_under }
+
+pub spec fn Spellings.has(self, spelling: Text) -> Bool { @by_key.get(key(spelling)) == spelling }
 
 pub fn Spellings.new() -> Spellings { Spellings { by_key: Map() } }
 
-pub fn Spellings.first(edit self, name: Str) -> Text { @by_key.get_or_insert(key(name), name) }
+pub fn Spellings.first(edit self, name: Str) -> Text {
+  claim key(result) == key(name) and @has(result)
+  claim every earlier: Text {
+    if (old self).has(earlier) { @has(earlier) }
+  }
+
+  @by_key.get_or_insert(key(name), name)
+}

@@ -24,15 +24,30 @@ pub data Refused { mistakes: List<Mistake> }
 // The records are the same, apart from how a name is spelled.
 spec fn says_the_same(kept: Record, written: Record) -> Bool {
   is_same_holder = match (kept.holder, written.holder) {
-    (:shearer(_), :shearer(_)) => true
+    (:shearer(one), :shearer(other)) => names.key(one) == names.key(other)
     else => kept.holder == written.holder
+  }
+
+  is_same_class = match (kept.class, written.class) {
+    (some(one), some(other)) => names.key(one) == names.key(other)
+    else => kept.class == written.class
   }
 
   kept.stand == written.stand
     and kept.reading == written.reading
     and kept.reset_to == written.reset_to
     and is_same_holder
-    and (kept.class is none) == (written.class is none)
+    and is_same_class
+}
+
+// Where the records have the same shearer or class, they spell it the same way.
+spec fn are_spelled_alike(first: Record, second: Record) -> Bool {
+  (if first.holder is :shearer(one) and second.holder is :shearer(other) {
+    names.key(one) != names.key(other) or one == other
+  })
+    and (if first.class is some(one) and second.class is some(other) {
+      names.key(one) != names.key(other) or one == other
+    })
 }
 
 pub fn parse(bytes: [u8]) -> Sheet { parse_lines(lines(bytes)) }
@@ -58,6 +73,13 @@ fn parse_lines(texts: [[u8]]) -> Sheet {
     }
   }
 
+  // Each name is left with one spelling, so that no total is split between two.
+  claim if succeeds {
+    every first in result.entries {
+      every second in result.entries { are_spelled_alike(first.record, second.record) }
+    }
+  }
+
   // The last run is the last line that starts one.
   claim if succeeds {
     last = result.last_run_line
@@ -69,6 +91,19 @@ fn parse_lines(texts: [[u8]]) -> Sheet {
   var entries = List<Entry>(), last_run_line = 0, mistakes = List<Mistake>()
   var shearers = Spellings(), classes = Spellings()
   for index, text in texts {
+    invariant every at in 0..index {
+      if line.parse(texts[at]) returns :record(written) {
+        any entry in entries {
+          entry.line == at + 1 and says_the_same(entry.record, written)
+        }
+      }
+    }
+
+    invariant every entry in entries {
+      (if entry.record.holder is :shearer(name) { shearers.has(name) })
+        and (if entry.record.class is some(name) { classes.has(name) })
+    }
+
     parsed = line.parse(text) catch e {
       mistakes.push(Mistake { line: index + 1, reason: e.reason })
       continue
