@@ -66,7 +66,17 @@ fn parse_lines(texts: [[u8]]) -> Sheet {
     }
   }
 
-  // And no record is made up.
+  // A refusal points to each line that can't be understood, and to no other.
+  claim if fails Refused(refused) {
+    (every index, text in texts {
+      line.parse(text) succeeds or any mistake in refused.mistakes { mistake.line == index + 1 }
+    })
+      and (every mistake in refused.mistakes {
+        1 <= mistake.line <= texts.size and line.parse(texts[mistake.line - 1]) fails
+      })
+  }
+
+  // No record is made up.
   claim if succeeds {
     every entry in result.entries {
       1 <= entry.line <= texts.size and line.parse(texts[entry.line - 1]) returns :record(_)
