@@ -21,6 +21,10 @@ data Options {
 Options is cli.Cli { file as "SHEET" }
 
 fn main() -> u8 {
+  // What's settled is the sheet that was read, whole.
+  claim before sheet.parse(parsed) { last io.Reader.read_all returned bytes and parsed == bytes }
+  claim before tally.settle(written) { last sheet.parse returned parsed and written == parsed }
+
   // The only table that's written is that of the settled totals, so a refused sheet has none.
   claim before io.write_stdout(table) {
     last tally.settle returned settled and table == report.totals_table(settled.totals).bytes
@@ -37,6 +41,19 @@ fn main() -> u8 {
   }
 
   claim if tally.settle failed _ or sheet.parse failed _ { result == 2 }
+  claim if io.reader_or_stdin failed _ or io.Reader.read_all failed _ { result == 2 }
+
+  // No sheet is passed over, unless one of the steps before settling it fails.
+  claim tally.settle called
+    or cli.read failed _
+    or io.reader_or_stdin failed _
+    or io.Reader.read_all failed _
+    or sheet.parse failed _
+
+  // The boss is told of every problem, even if the table then can't be written.
+  claim after tally.settle(_) returned settled {
+    every problem in settled.problems { io.print_error(report.problem_message(problem)) called }
+  }
 
   options = cli.read<Options>("tally") catch e { return cli.report(e) }
   bytes = (io.reader_or_stdin(options.file?.path()).read_all()) catch e {
@@ -48,7 +65,14 @@ fn main() -> u8 {
     return io.report(exit_refused, "tally: no totals can be given until the sheet is mended")
   }
 
-  for problem in settled.problems { io.print_error(report.problem_message(problem)) }
+  for at, problem in settled.problems {
+    invariant every earlier in settled.problems[..at] {
+      io.print_error(report.problem_message(earlier)) called
+    }
+
+    io.print_error(report.problem_message(problem))
+  }
+
   io.write_stdout(report.totals_table(settled.totals)) catch e {
     return io.report(exit_output_lost, "tally: the report is incomplete: {e}")
   }
