@@ -194,6 +194,35 @@ pub spec fn has_worked(entries: [Entry], stand: Int, account: Account) -> Bool {
   any at in 0..=entries.size { is_working(entries[..at], stand, account) }
 }
 
+// Some entry is about a stand that the account was working at the time.
+pub spec fn is_counted(entries: [Entry], account: Account) -> Bool {
+  any at, entry in entries { is_working(entries[..at], entry.record.stand, account) }
+}
+
+// If no later entry is about the stand, it lacks a closing reading.
+pub proof fn work_is_counted_or_doubted(written: Sheet, stand: Int, account: Account) {
+  require has_worked(written.entries, stand, account)
+  claim is_counted(written.entries, account) or is_in_doubt(written, account)
+
+  if not is_counted(written.entries, account) {
+    uncounted_work_stays_open(written.entries, written.entries.size, stand, account)
+    prove is_unclosed(written, stand)
+  }
+}
+
+proof fn uncounted_work_stays_open(entries: [Entry], size: Int, stand: Int, account: Account) {
+  require sheet.is_numbered_in_order(entries) and 0 <= size <= entries.size
+  require not is_counted(entries, account)
+  require any at in 0..=size { is_working(entries[..at], stand, account) }
+  claim is_working(entries[..size], stand, account)
+  claim not is_read_after(entries[..size], stand, changed_line(entries[..size], stand))
+  decreases size
+
+  if any at in 0..size { is_working(entries[..at], stand, account) } {
+    uncounted_work_stays_open(entries, size - 1, stand, account)
+  }
+}
+
 // A stand's figure comes from one of its own lines, so no other stand can share it.
 proof fn figure_is_own(entries: [Entry], stand: Int) {
   claim if figure_on(entries, stand) is some(figure) {

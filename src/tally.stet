@@ -43,6 +43,24 @@ pub fn settle(written: Sheet) -> Tally {
     }
   }
 
+  // Nobody has a total, even of 0, for a class that they never held a stand under.
+  claim if succeeds {
+    every account: Account {
+      if result.totals.has(account) {
+        any stand: Int { rules.has_worked(written.entries, stand, account) }
+      }
+    }
+  }
+
+  // And everybody who did hold one has a total.
+  claim if succeeds {
+    every account: Account {
+      every stand: Int {
+        if rules.has_worked(written.entries, stand, account) { result.totals.has(account) }
+      }
+    }
+  }
+
   // Each drop, rise at a vacant stand and change that lacks a reading is reported with its line.
   claim if succeeds {
     every at in 0..written.entries.size {
@@ -115,6 +133,16 @@ pub fn settle(written: Sheet) -> Tally {
     problems.names_only_its_own_stand(problem, written, account)
   }
 
+  prove every account: Account {
+    every stand: Int {
+      if rules.has_worked(written.entries, stand, account) {
+        rules.is_counted(written.entries, account) or rules.is_in_doubt(written, account)
+      }
+    }
+  } by {
+    rules.work_is_counted_or_doubted(written, stand, account)
+  }
+
   counted = count_heads(steps, proof_only(written.entries))
   Tally { totals: withhold(counted, problem_lines(found)), problems: found }
 }
@@ -171,6 +199,7 @@ fn count_heads(steps: [Step], entries: ProofOnly<[Entry]>) -> Map<Account, i128>
   }
 
   claim result.values().sum() == rules.shorn(entries)
+  claim every account: Account { result.has(account) == rules.is_counted(entries, account) }
 
   var heads = Map<Account, i128>()
   for at, step in steps {
@@ -180,6 +209,11 @@ fn count_heads(steps: [Step], entries: ProofOnly<[Entry]>) -> Map<Account, i128>
     }
 
     invariant heads.values().sum() == rules.shorn(entries[..at])
+    invariant every each: Account {
+      heads.has(each) == any i in 0..at {
+        rules.is_working(entries[..i], entries[i].record.stand, each)
+      }
+    }
 
     account = step.before.account() else continue
     heads.get_or_insert(account, 0) += rise(step)
