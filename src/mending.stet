@@ -63,8 +63,10 @@ proof fn earns_the_same(entries: [Entry], mended: [Entry], size: Int, account: A
     if rules.is_working(entries[..at], stand, account) {
       last = rules.figure_on(entries[..at], stand)
 
-      // The rise is between two figures, and neither can have been mended.
+      // The rise is between two figures. The one that it's from can't have been mended.
       counts_from_no_disputed_figure(entries, at, last, account)
+
+      // Nor can the one that it's up to.
       counts_from_no_disputed_figure(entries, at, rules.figure_read(last, entries[at]), account)
     }
   }

@@ -206,7 +206,6 @@ pub proof fn work_is_counted_or_doubted(written: Sheet, stand: Int, account: Acc
 
   if not is_counted(written.entries, account) {
     uncounted_work_stays_open(written.entries, written.entries.size, stand, account)
-    prove is_unclosed(written, stand)
   }
 }
 
@@ -236,8 +235,10 @@ proof fn shared_figure_is_one_stand(entries: [Entry], a: Int, b: Int, figure: Fi
     and spans(entries, b, figure)
   claim entries[a].record.stand == entries[b].record.stand
 
-  // The figure's line belongs to each of the two stands, and no two entries share a line.
+  // The figure's line belongs to the first stand.
   figure_is_own(entries[..a], entries[a].record.stand)
+
+  // It belongs to the second too, and no two entries share a line.
   figure_is_own(entries[..b], entries[b].record.stand)
 }
 

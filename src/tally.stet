@@ -209,11 +209,6 @@ fn count_heads(steps: [Step], entries: ProofOnly<[Entry]>) -> Map<Account, i128>
     }
 
     invariant heads.values().sum() == rules.shorn(entries[..at])
-    invariant every each: Account {
-      heads.has(each) == any i in 0..at {
-        rules.is_working(entries[..i], entries[i].record.stand, each)
-      }
-    }
 
     account = step.before.account() else continue
     heads.get_or_insert(account, 0) += rise(step)
