@@ -72,10 +72,11 @@ terms, such as a drop or a total that's in doubt, and has to be read against FOR
 - A total is withheld if a problem names it, and never otherwise, and it has those problems' lines.
   So a sheet with no problems has nothing withheld, and a problem never holds up a total that wasn't
   worked on its stand.
-- A total that's given stays the same however the reported figures are mended: by giving a change
-  the reading that it lacks, by rewriting either figure of a drop or a vacant rise, or by noting a
-  reset on such a figure's line (src/mending.stet). That doesn't cover adding a line, or changing a
-  shearer or a class.
+- A total that's given can't become another number when the reported figures are mended: by giving
+  a change the reading that it lacks, by rewriting either figure of a drop or a vacant rise, or by
+  noting a reset on such a figure's line (src/mending.stet). That doesn't cover adding a line, or
+  changing a shearer or a class. And a mend can uncover another drop, which withholds that total,
+  and whose own mend can change it.
 
 **From totals to the exit code** (src/main.stet). These take the table's layout as given.
 

@@ -1,4 +1,5 @@
-// Proves that a total which is given can be paid out: mending the sheet's figures won't change it.
+// Proves that mending the reported figures won't change the count behind a total that was given.
+// The mended sheet may still withhold that total, if a new figure makes a new drop.
 import ./board { Account, Figure }
 import ./rules
 import ./sheet { Entry, Sheet }

@@ -19,3 +19,16 @@ test "the proof covers each way of mending a figure, and no other edit" {
   mended = sheet.parse(flawed.replace(before, after))
   claim is_mended(written.entries, mended.entries) == is_covered
 }
+
+test "a mend can uncover a drop that withholds a total which was given" {
+  flawed = """
+    stand 1: reads 100, shearer Ana, class ewes
+    stand 1: reads 20, shearer Ben
+    stand 1: reads 30, shearer Cy
+    stand 1: reads 140
+    """
+  mended = flawed.replace("reads 20", "reads 120")
+  cy = Account { shearer: "Cy", class: "ewes" }
+  expect tally.settle(sheet.parse(flawed)).totals[cy] == :heads(110)
+  expect tally.settle(sheet.parse(mended)).totals[cy] == :withheld([3])
+}

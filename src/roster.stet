@@ -124,9 +124,9 @@ pub proof fn held_stand_has_class(entries: [Entry], at: Int, stand: Int) {
   }
 }
 
-// Nobody goes on being credited at two stands. While a shearer has two, a line about one of them
-// takes them off it, and the sheet doesn't end.
-pub proof fn nobody_works_two_stands(
+// While a shearer has two stands, a line about one of them takes them off it, and the sheet doesn't
+// end. Until that line they're credited at both, however many runs away it is.
+pub proof fn nobody_is_left_on_two_stands(
   entries: [Entry],
   at: Int,
   shearer: Text,
