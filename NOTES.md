@@ -19,7 +19,14 @@ SPEC.md leaves these open. Each has the answer that the program gives today.
 - **Can sheep be shorn between the two lines of a move?** Yes, since the sheet has no times. So if
   half of a swap is lost, and the next line about either stand hands over or vacates the one whose
   line was lost, it reads as a move. Nothing is reported, and the mover is credited at both stands
-  until that line.
+  until that line, even if it's several runs later. The alternative is to refuse a move that has a
+  `run` line between its halves, which would also refuse some true sheets.
+- **Should a swap with another line in its middle cost everybody their totals?** It does, if that
+  line is about either stand, since it leaves a shearer on two. That includes writing the second
+  stand's reading on a line of its own. The alternative is to withhold only those stands' totals.
+- **Should names that are nearly the same be queried?** They aren't. `Whāiti` and `Whaiti`, `Ana`
+  and `Ana.`, or an `Ana` with a Cyrillic `А`, are two shearers, and one's total is given even if
+  the other's is withheld. The alternative is for a sheet to list its crew, and refuse other names.
 
 ## Rules that must always hold
 1. Every sheep is credited once, to the shearer who held the stand, under the class being shorn

@@ -42,16 +42,21 @@ them:
 - The loss of a handover's whole line, unless that leaves a shearer on two stands or a rise at a
   vacant one. The sheep then go to the shearer before. Half of a swap can also pass for a move, as
   NOTES.md explains.
+- The loss of a change of class. The sheep then count under the class before.
+- A misspelled name, which is another shearer or class, with rows of its own.
 
 ## What's proved
 
 The proofs come in three stretches, and each holds for every input. src/rules.stet defines their
 terms, such as a drop or a total that's in doubt, and has to be read against FORMAT.md by eye.
 
-**From lines to records** (src/sheet.stet). These take the parser of a single line as given.
+**From lines to records** (src/sheet.stet). These take the parser of a single line as given, and
+also which spellings are one name (`key` in src/names.stet).
 
-- A sheet is refused if any line can't be understood. Otherwise every record is kept, in order,
-  with its line's number, stand and figures, and no other line becomes one.
+- A sheet is refused if any line can't be understood, and the refusal lists just those lines.
+  Otherwise every record is kept, in order, with its line's number, stand, figures, shearer and
+  class, and no other line becomes one.
+- Each shearer and each class is left with one spelling.
 
 **From records to totals** (`settle` in src/tally.stet, unless another file is named).
 
@@ -60,7 +65,8 @@ terms, such as a drop or a total that's in doubt, and has to be read against FOR
 - On a sheet that's accepted, every held stand has a class. While a shearer has two stands, a line
   about either takes them off it, and nobody ends with two (src/roster.stet).
 - A total that's given is exactly the sum of the rises that came while that shearer held a stand
-  under that class. Nobody who has such a rise is left out.
+  under that class. There's a total, which may be 0 or withheld, for each class that a shearer held
+  a stand under, and no other.
 - A rise after a reset counts from the figure that the counter was reset to. Take any line that has
   a reading, add a reset to it, and move that counter's later readings to match, up to its next
   reset. Nobody's count changes, and the sheet has a problem afterward only if it had one before
@@ -78,16 +84,20 @@ terms, such as a drop or a total that's in doubt, and has to be read against FOR
   changing a shearer or a class. And a mend can uncover another drop, which withholds that total,
   and whose own mend can change it.
 
-**From totals to the exit code** (src/main.stet). These take the table's layout as given.
+**From the input to the exit code** (src/main.stet). These take the table's layout and the messages'
+wording as given.
 
+- What's settled is all that was read. Input that can't be read exits with 2.
+- Each problem's message is sent to standard error.
 - The table that's written is made from the settled totals. A refused sheet exits with 2. Any other
   exits with 3 if its table can't be written, or else with 1 if it has a problem and 0 if not.
 
 ## What's only tested
 
-- Reading the file, splitting it into lines, parsing each one, and matching the spellings of a name.
-- That each problem and mistake is printed, their wording and order, and the table's rows.
-- That a shearer who shore nothing has a row with 0, and that nobody else has an empty row.
+- Opening the right file, splitting it into lines, parsing each one, and which spellings are one
+  name. src/lookalikes.tests tries invisible characters, and each kind of apostrophe and hyphen.
+- That a refused sheet's mistakes are printed, the wording and order of all messages, and the
+  table's rows.
 - That the rules themselves give each shearer the sheep that they really shore.
 
 src/shed.tests simulates a shed, counts its sheep one by one, and checks the tally against those
