@@ -1,0 +1,121 @@
+// Runs the real command on sheets where a move is made near the start of a run.
+import server/scenarios { CommandResult, run_command }
+import ./printout
+
+fn expect_left_on_two(input: Str, line: Int, shearer: Str, from: Int, to: Int) {
+  error = "line {line}: {shearer} takes stand {to} but is left on stand {from} too: the next line "
+    + "about either stand must hand over or vacate stand {from} before the next run starts"
+  printout.with_tool(() => { expect printout.of(input) == :refusal([error]) })
+}
+
+fn expect_table(input: Str, stdout: Str) {
+  printout.with_tool(() => {
+    expect run_command("", input: input) == CommandResult { stdout }
+  })
+}
+
+test "half of a swap doesn't pass for a move that takes whole runs" with scenarios {
+  input = """
+    run 1
+    stand 1: reads 0, shearer Ana, class ewes
+    stand 2: reads 0, shearer Ben, class ewes
+    stand 1: reads 20, shearer Ben
+    run 2
+    run 3
+    stand 2: reads 150, vacant
+    stand 1: reads 160, vacant
+    """
+  expect_left_on_two(input, line: 4, shearer: "Ben", from: 2, to: 1)
+}
+
+test "a run can't start between the halves of a swap" with scenarios {
+  input = """
+    run 1
+    stand 1: reads 0, shearer Ana, class ewes
+    stand 2: reads 0, shearer Ben, class ewes
+    stand 2: reads 45
+    stand 1: reads 40, shearer Ben
+    run 2
+    stand 2: reads 45, shearer Ana
+    stand 1: reads 84
+    stand 2: reads 86
+    """
+  expect_left_on_two(input, line: 5, shearer: "Ben", from: 2, to: 1)
+}
+
+test "in a rotation, only the move that a run cuts short is reported" with scenarios {
+  input = """
+    run 1
+    stand 1: reads 0, shearer Ana, class ewes
+    stand 2: reads 0, shearer Ben, class ewes
+    stand 3: reads 0, shearer Cy, class ewes
+    stand 1: reads 30, shearer Ben
+    stand 2: reads 35, shearer Cy
+    run 2
+    stand 3: reads 28, shearer Ana
+    stand 1: reads 66
+    stand 2: reads 62
+    stand 3: reads 59
+    """
+  expect_left_on_two(input, line: 6, shearer: "Cy", from: 3, to: 2)
+}
+
+test "the sheet's first run counts, even if no counter has moved" with scenarios {
+  input = """
+    stand 1: reads 0, shearer Ana, class ewes
+    stand 2: reads 0, shearer Ana, class ewes
+    run 1
+    stand 1: reads 0, vacant
+    stand 2: reads 41
+    """
+  expect_left_on_two(input, line: 2, shearer: "Ana", from: 1, to: 2)
+}
+
+test "a swap can end one run or begin another" with scenarios {
+  input = """
+    run 1
+    stand 1: reads 0, shearer Ana, class ewes
+    stand 2: reads 0, shearer Ben, class ewes
+    stand 1: reads 40, shearer Ben
+    stand 2: reads 45, shearer Ana
+    run 2
+    stand 1: reads 84
+    stand 2: reads 86
+    run 3
+    stand 2: reads 86, shearer Ben
+    stand 1: reads 84, shearer Ana
+    stand 1: reads 120
+    stand 2: reads 130
+    """
+  stdout = """
+    Shearer  Class  Head
+    Ana      ewes    117
+    Ben      ewes    133
+
+    """
+  expect_table(input, stdout)
+}
+
+test "a comment about a run doesn't start one" with scenarios {
+  input = """
+    run 1
+    stand 1: reads 0, shearer Ana, class ewes
+    stand 2: reads 0, shearer Ben, class ewes
+    stand 3: reads 0, shearer Cy, class ewes
+    stand 1: reads 20, shearer Ben
+    # run 2 starts at 9:30
+    stand 3: reads 19
+    stand 2: reads 22, vacant
+    run 2
+    stand 1: reads 70
+    stand 3: reads 64
+    """
+  stdout = """
+    Shearer  Class  Head
+    Ana      ewes     20
+    Ben      ewes     72
+    Cy       ewes     64
+
+    """
+  expect_table(input, stdout)
+}
