@@ -119,3 +119,61 @@ test "a comment about a run doesn't start one" with scenarios {
     """
   expect_table(input, stdout)
 }
+
+type Stand = Int where 1 <= it <= 3
+type Shearer = ana | ben
+type Line = run(u8) | comment | reading(Stand) | handover(Stand, Shearer?)
+
+// Every record has a class and a reading, so that only a move can get the sheet refused.
+fn line_text(line: Line, reading: Int) -> Text {
+  match line {
+    :run(number) => "run {number}"
+    :comment => "# run 2 is next"
+    :reading(stand) => "stand {stand}: reads {reading}, class ewes"
+    :handover(stand, none) => "stand {stand}: reads {reading}, class ewes, vacant"
+    :handover(stand, some(who)) => "stand {stand}: reads {reading}, class ewes, shearer {who.name}"
+  }
+}
+
+// Ends by vacating each stand, so that a move which is still open may be finished.
+fn sheet_text(lines: [Line]) -> Text {
+  var whole = copy lines
+  for stand in 1..=3 { whole.push(:handover(stand, none)) }
+  List.filled_by(whole.size, at => line_text(whole[at], at)).join("\n")
+}
+
+fn has_two_stands_at_a_run(lines: [Line]) -> Bool {
+  var holders = Map<Int, Shearer?>()
+  for line in lines {
+    if line is :handover(stand, who) { holders[stand] = who }
+    if line is :run(_) and Shearer.all.any(who => holders.count((_, each) => each == who) > 1) {
+      return true
+    }
+  }
+
+  false
+}
+
+// Tries a run's line at each place in turn, and compares the sheet with one that has no runs.
+test "runs refuse a sheet if somebody holds two stands at one, and otherwise change nothing" (
+  drawn: List<Line>,
+  number: u8,
+) with scenarios {
+  var lines: List<Line> = [:handover(1, :ana), :handover(2, :ben)]
+  lines.extend(drawn.first_items(10))
+  printout.with_tool(
+    () => for at in 0..=lines.size {
+      var with_run = copy lines
+      with_run.insert(at, :run(number))
+      input = sheet_text(with_run)
+      if has_two_stands_at_a_run(with_run) {
+        :refusal(errors) = printout.of(input) else panic("the sheet was accepted")
+        expect errors.all(error => error.ends_with("before the next run starts"))
+        expect Set.of(errors.map(error => "{error.cut(':').0}")).size == errors.size
+      } else {
+        runless = with_run.map(line => if line is :run(_) { Line.comment } else { line })
+        expect run_command("", input: input) == run_command("", input: sheet_text(runless))
+      }
+    }
+  )
+}

@@ -296,3 +296,14 @@ pub spec fn is_mistaken_line(entries: [Entry], line: Int) -> Bool {
 pub spec fn has_no_mistake(entries: [Entry]) -> Bool {
   every at in 0..entries.size { not is_mistaken(entries, at) }
 }
+
+// Nobody holds more than one stand once these entries have happened.
+pub spec fn has_one_stand_each(entries: [Entry]) -> Bool {
+  every one: Int {
+    every other: Int {
+      if one != other and shearer_on(entries, one) is some(shearer) {
+        shearer_on(entries, other) != shearer
+      }
+    }
+  }
+}

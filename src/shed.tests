@@ -339,8 +339,8 @@ fn replaces(note: Note, shearer: Text) -> Bool {
 }
 
 // If the lost line was half of a move, returns the error for the shearer whom it leaves on two
-// stands. There's none if the next line about either happens to take them off the old one, since
-// that's just how a move is written.
+// stands. There's none if the next line about either is in the same run, and happens to take them
+// off the old one, since that's just how a move is written.
 fn half_move_error(flawed: [Written], at: Int, lost: Note) -> Text? {
   shearer = try lost.outgoing?.shearer
   for beside in [at - 1, at + 1] {
@@ -349,8 +349,10 @@ fn half_move_error(flawed: [Written], at: Int, lost: Note) -> Text? {
       continue
     }
 
-    next = notes_on(flawed[beside + 1..], [lost.stand, half.stand])[0]
-    if next.stand == lost.stand and replaces(next, shearer) { return none }
+    later = flawed[beside + 1..]
+    rest_of_run = later[..later.find(:heading) else later.size]
+    next = notes_on(rest_of_run, [lost.stand, half.stand]).first()
+    if next is some(note) and note.stand == lost.stand and replaces(note, shearer) { return none }
     return "line {beside + 1}: {shearer} takes stand {half.stand} but is left on stand {lost.stand} too: "
       + "the next line about either stand must hand over or vacate stand {lost.stand}"
   }

@@ -2,7 +2,11 @@
 import ./line { Record }
 import ./names { Spellings }
 
-pub data Entry { line: Int, record: Record }
+pub data Entry {
+  line: Int,
+  record: Record,
+  opens_run: Bool,  // Whether it's the first entry after a line that starts a run.
+}
 
 pub type Sheet {
   pub readonly entries: List<Entry> = [],
@@ -48,6 +52,15 @@ spec fn are_spelled_alike(first: Record, second: Record) -> Bool {
     and (if first.class is some(one) and second.class is some(other) {
       names.key(one) != names.key(other) or one == other
     })
+}
+
+// The line of the last entry, or 0 if there's none.
+spec fn last_line(entries: [Entry]) -> Int { entries.last()?.line else 0 }
+
+spec fn is_run(text: [u8]) -> Bool { line.parse(text) returns :run }
+
+spec fn has_run(texts: [[u8]], from: Int, to: Int) -> Bool {
+  any index, text in texts { from <= index < to and is_run(text) }
 }
 
 pub fn parse(bytes: [u8]) -> Sheet { parse_lines(lines(bytes)) }
@@ -98,6 +111,13 @@ fn parse_lines(texts: [[u8]]) -> Sheet {
       and every index in last..texts.size { not (line.parse(texts[index]) returns :run) }
   }
 
+  // An entry opens a run just if a line starts one between it and the entry before, if any.
+  claim if succeeds {
+    every at, entry in result.entries {
+      entry.opens_run == has_run(texts, last_line(result.entries[..at]), entry.line)
+    }
+  }
+
   var entries = List<Entry>(), last_run_line = 0, mistakes = List<Mistake>()
   var shearers = Spellings(), classes = Spellings()
   for index, text in texts {
@@ -114,6 +134,15 @@ fn parse_lines(texts: [[u8]]) -> Sheet {
         and (if entry.record.class is some(name) { classes.has(name) })
     }
 
+    invariant last_line(entries) <= index and 0 <= last_run_line <= index
+    invariant last_run_line == 0 or line.parse(texts[last_run_line - 1]) returns :run
+    invariant every at in last_run_line..index { not (line.parse(texts[at]) returns :run) }
+    invariant last_run_line == 0 or is_run(texts[last_run_line - 1])
+    invariant every at in last_run_line..index { not is_run(texts[at]) }
+    invariant every at, entry in entries {
+      entry.opens_run == has_run(texts, last_line(entries[..at]), entry.line)
+    }
+
     parsed = line.parse(text) catch e {
       mistakes.push(Mistake { line: index + 1, reason: e.reason })
       continue
@@ -126,7 +155,8 @@ fn parse_lines(texts: [[u8]]) -> Sheet {
         var record = written
         if written.holder is :shearer(name) { record.holder = :shearer(shearers.first(name)) }
         if written.class is some(name) { record.class = classes.first(name) }
-        entries.push(Entry { line: index + 1, record })
+        opens_run = last_run_line > (entries.last()?.line else 0)
+        entries.push(Entry { line: index + 1, record, opens_run })
       }
     }
   }

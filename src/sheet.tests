@@ -3,8 +3,8 @@ test "every line counts toward the line numbers" {
   text = ["run 1", "# Monday", "stand 1: reads 4", "", "run 2", "stand 2: reads 9"].join(ending)
   expect parse(each("", "\u{feff}") + text + each("", ending.bytes)) == Sheet {
     entries: [
-      Entry { line: 3, record: Record { stand: 1, reading: 4 } },
-      Entry { line: 6, record: Record { stand: 2, reading: 9 } },
+      Entry { line: 3, record: Record { stand: 1, reading: 4 }, opens_run: true },
+      Entry { line: 6, record: Record { stand: 2, reading: 9 }, opens_run: true },
     ],
     last_run_line: 5,
   }

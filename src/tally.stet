@@ -32,6 +32,16 @@ pub fn settle(written: Sheet) -> Tally {
     }
   }
 
+  // Nobody holds two stands when a run starts, which is before an entry that opens it, or else
+  // after the last entry.
+  claim if succeeds {
+    every at in 0..=written.entries.size {
+      if at == written.entries.size or written.entries[at].opens_run {
+        rules.has_one_stand_each(written.entries[..at])
+      }
+    }
+  }
+
   // A total is the sum of its own rises, and an account that has no total had none.
   claim if succeeds {
     every account: Account {
