@@ -50,7 +50,11 @@ These are reported with their lines, and no totals are printed.
 - A line doesn't follow the grammar.
 - A shearer takes a stand that has no class, from that line or an earlier one.
 - A shearer is left on two stands. When one takes a second stand, the next line about either of the
-  two has to hand over or vacate the first, and has to come before they take a third.
+  two has to hand over or vacate the first, and has to come before they take a third and before the
+  next `run` line. So nobody may hold two stands when a run starts. Any `run` line counts, whatever
+  its number, even the sheet's first, and even if the counters haven't moved. Comments and other
+  stands' lines may come between the halves of a move. A move is reported once, at the line where
+  the second stand was taken.
 
 ## Problems that withhold totals
 

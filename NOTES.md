@@ -1,32 +1,9 @@
 # Notes
 
 ## Open questions
-SPEC.md leaves these open. Each has the answer that the program gives today.
-
-- **Which totals does a dropped reading affect?** The sheet can't show whether a reset went
-  unrecorded, the earlier figure is too high or the later one is too low. So every total that was
-  worked out from either figure is withheld, even that of the shearer before or after.
-- **Does a change of class or a reset need a reading too?** Yes, while somebody holds the stand.
-  Without one the sheep can't be split or counted, so it's treated like a handover that lacks one.
-- **Does a handover need a reading if the counter turns out not to have moved?** Yes. SPEC.md makes
-  no exception.
-- **Whose are the sheep when a counter rises at a vacant stand?** Nobody's, until the sheet is
-  mended. The line is reported, and the totals just before and after are withheld. If a third
-  shearer was there unrecorded, that shearer's total is printed without those sheep.
-- **What does a line that can't be understood affect?** It could be about any stand or shearer, so
-  no totals are printed. The same goes for a shearer who is left on two stands, since anybody might
-  have had one of them.
-- **Can sheep be shorn between the two lines of a move?** Yes, since the sheet has no times. So if
-  half of a swap is lost, and the next line about either stand hands over or vacates the one whose
-  line was lost, it reads as a move. Nothing is reported, and the mover is credited at both stands
-  until that line, even if it's several runs later. The alternative is to refuse a move that has a
-  `run` line between its halves, which would also refuse some true sheets.
-- **Should a swap with another line in its middle cost everybody their totals?** It does, if that
-  line is about either stand, since it leaves a shearer on two. That includes writing the second
-  stand's reading on a line of its own. The alternative is to withhold only those stands' totals.
-- **Should names that are nearly the same be queried?** They aren't. `Whāiti` and `Whaiti`, `Ana`
-  and `Ana.`, or an `Ana` with a Cyrillic `А`, are two shearers, and one's total is given even if
-  the other's is withheld. The alternative is for a sheet to list its crew, and refuse other names.
+- **Is a stand's missing class part of what's wrong with a move to it?** It's taken to be a mistake
+  of its own, since it needs its own mend. So an unfinished move to such a stand gets one message
+  for the move and another for the class.
 
 ## Rules that must always hold
 1. Every sheep is credited once, to the shearer who held the stand, under the class being shorn
@@ -37,6 +14,7 @@ SPEC.md leaves these open. Each has the answer that the program gives today.
 5. A problem on one stand doesn't hold up totals that it can't have touched, and a sheet with no
    problems has nothing withheld.
 6. No line of my sheet is silently skipped.
+7. On a sheet that's accepted, nobody holds two stands when a run starts.
 
 ## Other rules
 - FORMAT.md has the rules of the sheet: its grammar, what refuses it, and what each problem withholds.
@@ -47,3 +25,16 @@ SPEC.md leaves these open. Each has the answer that the program gives today.
 - A shearer who held a stand under a class and shore nothing has a row with 0.
 - A sheet with no shearers prints the table's heading alone, and exits with 0.
 - Lines that don't follow the grammar are reported first. Other mistakes show once those are mended.
+- Every message about a shearer who's left on two stands gives the whole rule, including "before
+  the next run starts", whichever part of it was broken.
+
+The owner has settled these:
+- A dropped reading withholds every total that was worked out from either figure, even that of the
+  shearer before or after.
+- A change of class or a reset needs a reading while somebody holds the stand.
+- A handover needs a reading even if the counter turns out not to have moved.
+- A rise at a vacant stand is nobody's, and withholds the totals just before and after. It doesn't
+  withhold totals that were only worked at other stands.
+- A line that can't be understood refuses the whole sheet, and so does a shearer left on two stands.
+- A line about either stand in the middle of a swap refuses the whole sheet, even a lone reading.
+- Names that differ by an accent or a letter are different names, and aren't queried.

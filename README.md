@@ -40,8 +40,10 @@ them:
   by the next reading.
 - The loss of a stand's last reading, if it was already read in that run since its last change.
 - The loss of a handover's whole line, unless that leaves a shearer on two stands or a rise at a
-  vacant one. The sheep then go to the shearer before. Half of a swap can also pass for a move, as
-  NOTES.md explains.
+  vacant one. The sheep then go to the shearer before.
+- The loss of half of a swap, if the next line about either stand is in the same run, and hands over
+  or vacates the one whose line was lost. Within one run, the sheet can't tell that from a move, so
+  the mover is credited at both stands until that line.
 - The loss of a change of class. The sheep then count under the class before.
 - A misspelled name, which is another shearer or class, with rows of its own.
 
@@ -57,13 +59,15 @@ also which spellings are one name (`key` in src/names.stet).
   Otherwise every record is kept, in order, with its line's number, stand, figures, shearer and
   class, and no other line becomes one.
 - Each shearer and each class is left with one spelling.
+- A record is marked as opening a run just if it's the first after a `run` line.
 
 **From records to totals** (`settle` in src/tally.stet, unless another file is named).
 
 - The records are refused if a shearer takes a stand that has no class or is left on two stands,
   and never otherwise. A refusal gives at least one line, and only lines where that happens.
-- On a sheet that's accepted, every held stand has a class. While a shearer has two stands, a line
-  about either takes them off it, and nobody ends with two (src/roster.stet).
+- On a sheet that's accepted, nobody holds two stands when a run starts, or when the sheet ends.
+- On such a sheet, every held stand has a class, and while a shearer has two stands, a line about
+  either takes them off it (src/roster.stet).
 - A total that's given is exactly the sum of the rises that came while that shearer held a stand
   under that class. There's a total, which may be 0 or withheld, for each class that a shearer held
   a stand under, and no other.
@@ -98,6 +102,8 @@ wording as given.
   name. src/lookalikes.tests tries invisible characters, and each kind of apostrophe and hyphen.
 - That a refused sheet's mistakes are printed, the wording and order of all messages, and the
   table's rows.
+- That one move gets one message, and that a `run` line refuses nothing unless somebody holds two
+  stands at it. src/moves.tests tries one at each place in generated sheets.
 - That the rules themselves give each shearer the sheep that they really shore.
 
 src/shed.tests simulates a shed, counts its sheep one by one, and checks the tally against those

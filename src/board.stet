@@ -20,7 +20,14 @@ pub data Stand {
 }
 
 // One entry, with the state of its stand on either side of it.
-pub data Step { line: Int, record: Record, reading: Figure?, before: Stand, after: Stand }
+pub data Step {
+  line: Int,
+  record: Record,
+  opens_run: Bool,
+  reading: Figure?,
+  before: Stand,
+  after: Stand,
+}
 
 // Returns the account that the stand's sheep go to.
 pub fn Stand.account(self) -> Account? { Account { shearer: try @shearer, class: try @class } }
@@ -79,6 +86,7 @@ pub spec fn is_step_at(step: Step, entries: [Entry], at: Int) -> Bool {
   0 <= at < entries.size
     and step.line == entries[at].line
     and step.record == entries[at].record
+    and step.opens_run == entries[at].opens_run
     and step.reading == rules.figure_read(step.before.counter, entries[at])
     and is_left_by(step.before, entries[..at], step.record.stand)
     and is_left_by(step.after, entries[..at + 1], step.record.stand)
@@ -101,7 +109,15 @@ pub fn replay(entries: [Entry]) -> List<Step> {
     before = stands.get(entry.record.stand) else Stand {}
     reading = before.figure_read(entry)
     after = before.after(entry)
-    steps.push(Step { line: entry.line, record: entry.record, reading, before, after })
+    steps.push(Step {
+      line: entry.line,
+      record: entry.record,
+      opens_run: entry.opens_run,
+      reading,
+      before,
+      after,
+    })
+
     stands[entry.record.stand] = after
   }
 

@@ -73,7 +73,8 @@ test "a sheet with a mistake has no totals" with scenarios {
     expect run_command("", input: "{day}stand 1: reads 88, shearer Ana") == CommandResult {
       exit_code: 2,
       stderr: "line 15: Ana takes stand 1 but is left on stand 2 too: "
-        + "the next line about either stand must hand over or vacate stand 2\n{refusal}",
+        + "the next line about either stand must hand over or vacate stand 2 "
+        + "before the next run starts\n{refusal}",
     }
   })
 }

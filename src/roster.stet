@@ -72,10 +72,17 @@ fn Roster.follow(edit self, step: Step, entries: ProofOnly<[Entry]>, at: ProofOn
   claim if @is_clear(entries, at + 1) { (old self).is_clear(entries, at) }
   claim if @is_clear(entries, at + 1) { not rules.is_mistaken(entries, at) }
 
+  if step.opens_run { @start_run() }
   if step.before.shearer is some(shearer) { @follow_holder(shearer, step) }
   if step.after.shearer is some(shearer) and step.before.shearer != shearer {
     @arrive(shearer, step)
   }
+}
+
+// It's now too late to finish any move that's open.
+fn Roster.start_run(edit self) {
+  @mistakes.append(@moves.map(unfinished))
+  @moves = Map()
 }
 
 // Takes note of a line about a stand that the shearer holds.
@@ -108,7 +115,8 @@ fn Roster.arrive(edit self, shearer: Str, step: Step) {
 
 fn unfinished(shearer: Str, move: Move) -> Mistake {
   reason = "{shearer} takes stand {move.to} but is left on stand {move.from} too: "
-    + "the next line about either stand must hand over or vacate stand {move.from}"
+    + "the next line about either stand must hand over or vacate stand {move.from} "
+    + "before the next run starts"
   Mistake { line: move.line, reason }
 }
 
@@ -124,8 +132,8 @@ pub proof fn held_stand_has_class(entries: [Entry], at: Int, stand: Int) {
   }
 }
 
-// While a shearer has two stands, a line about one of them takes them off it, and the sheet doesn't
-// end. Until that line they're credited at both, however many runs away it is.
+// While a shearer has two stands, a line about one of them takes them off it, no run starts, and
+// the sheet doesn't end. Until that line they're credited at both.
 pub proof fn nobody_is_left_on_two_stands(
   entries: [Entry],
   at: Int,
@@ -134,12 +142,31 @@ pub proof fn nobody_is_left_on_two_stands(
   other: Int,
 ) {
   require rules.has_no_mistake(entries) and holds_both(entries, at, shearer, one, other)
-  claim at < entries.size
+  claim at < entries.size and not entries[at].opens_run
   claim if entries.get(at)?.record.stand == one {
     rules.shearer_on(entries[..at + 1], one) != shearer
   }
 
   two_stands_are_a_move(entries, at, shearer, one, other)
+}
+
+pub proof fn runs_start_with_one_stand_each(entries: [Entry], at: Int) {
+  require rules.has_no_mistake(entries) and 0 <= at <= entries.size
+  require at == entries.size or entries[at].opens_run
+  claim rules.has_one_stand_each(entries[..at])
+
+  prove every one: Int {
+    every other: Int {
+      if one != other and rules.shearer_on(entries[..at], one) is some(shearer) {
+        rules.shearer_on(entries[..at], other) != shearer
+      }
+    }
+  } by {
+    if rules.shearer_on(entries[..at], one) is some(shearer)
+        and holds_both(entries, at, shearer, one, other) {
+      nobody_is_left_on_two_stands(entries, at, shearer, one, other)
+    }
+  }
 }
 
 spec fn holds_both(entries: [Entry], at: Int, shearer: Text, one: Int, other: Int) -> Bool {

@@ -265,11 +265,11 @@ pub spec fn takes(entries: [Entry], at: Int, shearer: Text) -> Bool {
 }
 
 // Reading on from `at`, the next entry about either stand takes the shearer off the first, and
-// comes before they take a third.
+// comes before they take a third and before a run starts.
 pub spec fn is_move_finished(entries: [Entry], at: Int, shearer: Text, from: Int, to: Int) -> Bool {
   decreases entries.size - at
 
-  if not (0 <= at < entries.size) { return false }
+  if not (0 <= at < entries.size) or entries[at].opens_run { return false }
   stand = entries[at].record.stand
   if stand == from { return shearer_on(entries[..at + 1], from) != shearer }
   if stand == to or takes(entries, at, shearer) { return false }

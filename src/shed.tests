@@ -354,7 +354,8 @@ fn half_move_error(flawed: [Written], at: Int, lost: Note) -> Text? {
     next = notes_on(rest_of_run, [lost.stand, half.stand]).first()
     if next is some(note) and note.stand == lost.stand and replaces(note, shearer) { return none }
     return "line {beside + 1}: {shearer} takes stand {half.stand} but is left on stand {lost.stand} too: "
-      + "the next line about either stand must hand over or vacate stand {lost.stand}"
+      + "the next line about either stand must hand over or vacate stand {lost.stand} "
+      + "before the next run starts"
   }
 
   none

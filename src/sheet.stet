@@ -161,6 +161,7 @@ fn parse_lines(texts: [[u8]]) -> Sheet {
     }
   }
 
+  prove if not mistakes.is_empty() { line.parse(texts[mistakes[0].line - 1]) fails }
   if not mistakes.is_empty() { fail Refused { mistakes } }
   Sheet { entries, last_run_line }
 }

@@ -136,6 +136,14 @@ pub fn settle(written: Sheet) -> Tally {
   mistakes = roster.mistakes(steps, proof_only(written.entries))
   if not mistakes.is_empty() { fail Refused { mistakes } }
 
+  prove every at in 0..=written.entries.size {
+    if at == written.entries.size or written.entries[at].opens_run {
+      rules.has_one_stand_each(written.entries[..at])
+    }
+  } by {
+    roster.runs_start_with_one_stand_each(written.entries, at)
+  }
+
   found = problems.find(steps, written)
   prove every problem in found {
     every account in problem.affected { rules.has_worked(written.entries, problem.stand, account) }

@@ -26,3 +26,14 @@ code=0
 [ "$code" = 1 ]
 [ "$(grep -c withheld out)" = 50000 ]
 [ "$(grep -c 'no reset noted' err)" = 50000 ]
+
+# 50,000 shearers each take a second stand, and vacate the first in a later run of their own.
+awk 'BEGIN {
+  for (i = 0; i < 100000; i++) print "stand " i ": reads 0, shearer S" i % 50000 ", class ewes"
+  for (i = 0; i < 50000; i++) print "run " i "\nstand " i ": reads 0, vacant"
+}' > late
+code=0
+"$PROGRAM" late > out 2> err || code=$?
+[ "$code" = 2 ]
+[ ! -s out ]
+[ "$(grep -c 'before the next run starts' err)" = 50000 ]
