@@ -107,8 +107,8 @@ fn parse_lines(texts: [[u8]]) -> Sheet {
   claim if succeeds {
     last = result.last_run_line
     last <= texts.size
-      and (last == 0 or line.parse(texts[last - 1]) returns :run)
-      and every index in last..texts.size { not (line.parse(texts[index]) returns :run) }
+      and (last == 0 or is_run(texts[last - 1]))
+      and every index in last..texts.size { not is_run(texts[index]) }
   }
 
   // An entry opens a run just if a line starts one between it and the entry before, if any.
@@ -135,8 +135,6 @@ fn parse_lines(texts: [[u8]]) -> Sheet {
     }
 
     invariant last_line(entries) <= index and 0 <= last_run_line <= index
-    invariant last_run_line == 0 or line.parse(texts[last_run_line - 1]) returns :run
-    invariant every at in last_run_line..index { not (line.parse(texts[at]) returns :run) }
     invariant last_run_line == 0 or is_run(texts[last_run_line - 1])
     invariant every at in last_run_line..index { not is_run(texts[at]) }
     invariant every at, entry in entries {
