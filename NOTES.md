@@ -1,9 +1,11 @@
 # Notes
 
 ## Open questions
-- **Is a stand's missing class part of what's wrong with a move to it?** It's taken to be a mistake
-  of its own, since it needs its own mend. So an unfinished move to such a stand gets one message
-  for the move and another for the class.
+- **Does a refused job still report problems?** Each sheet is taken to report what it would alone:
+  its mistakes if it has any, and otherwise its problems. So one sheet's problems are shown even if
+  another refuses the job.
+- **Is a shearer who isn't in the crew also reported for a class that has no rate?** They're taken to
+  get one message on each sheet, since the name may be a slip for somebody who has their own rate.
 
 ## Rules that must always hold
 1. Every sheep is credited once, to the shearer who held the stand, under the class being shorn
@@ -15,9 +17,14 @@
    problems has nothing withheld.
 6. No line of my sheet is silently skipped.
 7. On a sheet that's accepted, nobody holds two stands when a run starts.
+8. Every sheep on a job's sheets is paid once, at its shearer's rate for its class, and each sum is
+   exactly that of its rows, whatever the sheets' order.
+9. I'm never shown a head count or an amount that includes a withheld total, and nothing else is
+   withheld.
 
 ## Other rules
 - FORMAT.md has the rules of the sheet: its grammar, what refuses it, and what each problem withholds.
+  It also has those of the rates and of a job, and README.md says how pay is worked out.
 - The order of the lines says when things happened. A run's number is only a label, and a time of
   day can go in a comment.
 - A name is printed as it was first spelled, less any invisible characters. Rows are in order of
@@ -27,6 +34,12 @@
 - Lines that don't follow the grammar are reported first. Other mistakes show once those are mended.
 - Every message about a shearer who's left on two stands gives the whole rule, including "before
   the next run starts", whichever part of it was broken.
+- RATES has to be a file, so `--pay -` is refused. So is a second `--pay`.
+- All the mistakes in RATES are reported together, and no sheet is read until it has none.
+- A message about a sheet spells names as that sheet does, though the pay table follows RATES.
+- A sheet whose name is repeated is read only once. A copy under another name is reported with the
+  first sheet that has those bytes, and is still checked. Two empty sheets count as copies.
+- A rise at a vacant stand is paid to nobody. The job exits with 1, even if nothing is withheld.
 
 The owner has settled these:
 - A dropped reading withholds every total that was worked out from either figure, even that of the
@@ -38,3 +51,5 @@ The owner has settled these:
 - A line that can't be understood refuses the whole sheet, and so does a shearer left on two stands.
 - A line about either stand in the middle of a swap refuses the whole sheet, even a lone reading.
 - Names that differ by an accent or a letter are different names, and aren't queried.
+- A stand's missing class keeps its own message. So an unfinished move to such a stand gets one
+  message for the move and another for the class.
