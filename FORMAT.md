@@ -67,3 +67,19 @@ line, and the totals that it doesn't affect are still printed.
 | A reading is below the counter's last figure. | Every total that was counted from or up to either figure, since either may be the wrong one. A reading that only repeats the last figure counts as that figure. |
 | A counter rises while its stand is vacant. | The same as for a drop. The rise is credited to nobody. |
 | The sheet ends with a stand held, and no reading after its last change of shearer or class, or none in the last run. | The total that was running. |
+
+# The rates
+
+`tally --pay` reads the crew and their rates from a file with three kinds of line, in any order.
+
+| Line | Says that |
+|-|-|
+| `class ewes: 245.50` | Ewes are paid at 245.50 **per hundred head**. |
+| `shearer Ana` | Ana is in the crew. A shearer may be listed twice. |
+| `shearer Ben, class ewes: 260` | Ben is in the crew, and has his own rate for ewes, which wins over any class rate. |
+
+    line  = [ "shearer" NAME | [ "shearer" NAME "," ] price ] [ "#" comment ]
+    price = "class" NAME ":" RATE
+
+- A RATE is digits, perhaps with a point and one or two more, from 0 to 99999.99.
+- Names, comments, blank lines, capitals, spaces and allowed characters are as on a sheet.

@@ -21,17 +21,10 @@ pub type Unreadable { pub reason: Text }
 
 const keywords: List<Text> = ["stand", "reads", "shearer", "vacant", "class", "reset"]
 
-fn unreadable(take reason: Text) -> Unreadable { Unreadable { reason } }
+pub fn unreadable(take reason: Text) -> Unreadable { Unreadable { reason } }
 
 pub fn parse(bytes: [u8]) -> Line {
-  text = bytes.utf8() else fail unreadable("the line isn't UTF-8 text")
-
-  // Comments are checked too, or one could swallow the lines after it where they end in a bare CR.
-  if text.char_list().any(char => char != '\t' and char.is_unsafe_to_print()) {
-    fail unreadable("the line has a control character in it")
-  }
-
-  content = visible(text.cut('#').0)
+  content = content_of(bytes)
   (heading, parts) = content.cut(':')
   match (lower_words(heading)[..], parts) {
     ([], none) => :blank
@@ -42,6 +35,18 @@ pub fn parse(bytes: [u8]) -> Line {
     (["stand", number], some(listed)) => :record(parse_record(parse_number(number), listed))
     else => fail unreadable(`expected a line like "run 1" or "stand 1: reads 40"`)
   }
+}
+
+// Returns what a line says, without its comment or any invisible characters.
+pub fn content_of(bytes: [u8]) -> Text {
+  text = bytes.utf8() else fail unreadable("the line isn't UTF-8 text")
+
+  // Comments are checked too, or one could swallow the lines after it where they end in a bare CR.
+  if text.char_list().any(char => char != '\t' and char.is_unsafe_to_print()) {
+    fail unreadable("the line has a control character in it")
+  }
+
+  visible(text.cut('#').0)
 }
 
 // Drops such characters as zero-width spaces and soft hyphens, which come along with pasted text.
@@ -104,7 +109,7 @@ fn parse_number(word: Str) -> Reading {
 }
 
 // Returns the words that follow a part's keyword, with one space between each two.
-fn parse_name(part: Str) -> Text {
+pub fn parse_name(part: Str) -> Text {
   name = unicode.words(part)[1..].join(" ")
   if name.has(':') { fail unreadable("the name \"{name}\" has a colon in it") }
   for word in unicode.split_where(name, char => not unicode.is_letter(char)) {
@@ -116,4 +121,4 @@ fn parse_name(part: Str) -> Text {
   name
 }
 
-fn lower_words(text: Str) -> List<Text> { unicode.words(text).map(word => word.lower_ascii()) }
+pub fn lower_words(text: Str) -> List<Text> { unicode.words(text).map(word => word.lower_ascii()) }
