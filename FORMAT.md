@@ -83,3 +83,5 @@ line, and the totals that it doesn't affect are still printed.
 
 - A RATE is digits, perhaps with a point and one or two more, from 0 to 99999.99.
 - Names, comments, blank lines, capitals, spaces and allowed characters are as on a sheet.
+- Any other line is a mistake. So is a second rate for the same class, or for the same shearer and
+  class, even an equal one.

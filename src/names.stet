@@ -34,3 +34,6 @@ pub fn Spellings.first(edit self, name: Str) -> Text {
 
   @by_key.get_or_insert(key(name), name)
 }
+
+// Returns the name's first spelling, or none if it hasn't been seen.
+pub fn Spellings.find(self, name: Str) -> Text? { @by_key.get(key(name)) }

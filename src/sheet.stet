@@ -165,7 +165,7 @@ fn parse_lines(texts: [[u8]]) -> Sheet {
 }
 
 // Splits at LF or CR LF, and drops the byte-order mark that some editors begin a file with.
-fn lines(bytes: [u8]) -> List<[u8]> {
+pub fn lines(bytes: [u8]) -> List<[u8]> {
   text = bytes.strip_prefix("\u{feff}") else bytes
   text.split('\n').map(each => each.strip_suffix("\r") else each)
 }
