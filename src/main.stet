@@ -21,6 +21,16 @@ data Options {
 Options is cli.Cli { file as "SHEET" }
 
 fn main() -> u8 {
+  // A sound command line is acted on, and that alone decides the exit code and what's written.
+  claim cli.read failed _ or print_totals called
+  claim every print_totals(_) returned code { result == code }
+  claim never uses io.write_stdout except [print_totals]
+
+  options = cli.read<Options>("tally") catch e { return cli.report(e) }
+  print_totals(options.file)
+}
+
+fn print_totals(file: cli.FileOrDash?) -> u8 {
   // What's settled is the sheet that was read, whole.
   claim before sheet.parse(parsed) { last io.Reader.read_all returned bytes and parsed == bytes }
   claim before tally.settle(written) { last sheet.parse returned parsed and written == parsed }
@@ -45,7 +55,6 @@ fn main() -> u8 {
 
   // No sheet is passed over, unless one of the steps before settling it fails.
   claim tally.settle called
-    or cli.read failed _
     or io.reader_or_stdin failed _
     or io.Reader.read_all failed _
     or sheet.parse failed _
@@ -55,8 +64,7 @@ fn main() -> u8 {
     every problem in settled.problems { io.print_error(report.problem_message(problem)) called }
   }
 
-  options = cli.read<Options>("tally") catch e { return cli.report(e) }
-  bytes = (io.reader_or_stdin(options.file?.path()).read_all()) catch e {
+  bytes = (io.reader_or_stdin(file?.path()).read_all()) catch e {
     return io.report(exit_refused, "tally: {e}")
   }
 
