@@ -85,3 +85,13 @@ line, and the totals that it doesn't affect are still printed.
 - Names, comments, blank lines, capitals, spaces and allowed characters are as on a sheet.
 - Any other line is a mistake. So is a second rate for the same class, or for the same shearer and
   class, even an equal one.
+
+# A job
+
+Each of a job's sheets is read alone, so no counter, shearer or class carries over to the next. Names
+match across the sheets and the rates as they do within a sheet. These refuse the whole job:
+
+- A file can't be read, a sheet is refused, or the rates have a mistake.
+- A shearer holds a stand but isn't in the crew, or holds it under a class that they have no rate
+  for, even if the total is 0 or withheld. Each such shearer, or shearer and class, is reported at
+  the sheet's first line where it happens.

@@ -1,10 +1,15 @@
 // tally [SHEET]
+// tally --pay RATES [SHEET...]
 //
-// Prints the totals on standard output, and what's wrong with the sheet on standard error.
+// Prints the totals or the pay on standard output, and what's wrong on standard error.
 import cli
 import io
+import ./day { Day }
+import ./pay
+import ./pay_table
+import ./rates { Rates }
 import ./report
-import ./sheet
+import ./sheet { Refused }
 import ./tally
 
 const exit_problems = 1
@@ -14,20 +19,30 @@ const exit_output_lost = 3
 // Reads a shearing tally sheet, and prints each shearer's totals by class. A sheet has lines like
 // "run 1" and "stand 1: reads 40, shearer Ana, class ewes", as FORMAT.md describes. Exits with 1 if
 // a problem leaves a count in doubt, and with 2 if the sheet can't be read.
+//
+// With --pay, it reads each of a job's sheets, and prints the pay. RATES has lines like
+// "class ewes: 245.50", "shearer Ana" and "shearer Ben, class ewes: 260", per hundred head.
 data Options {
-  file: cli.FileOrDash?,  // the tally sheet, or standard input if there's none
+  files: List<cli.FileOrDash>,  // a sheet, or standard input if there's none; several need --pay
+  rates: cli.File?,             // work out the pay for a whole job, with this crew and these rates
 }
 
-Options is cli.Cli { file as "SHEET" }
+Options is cli.Cli { files as "SHEET", rates as "--pay RATES" }
 
 fn main() -> u8 {
   // A sound command line is acted on, and that alone decides the exit code and what's written.
-  claim cli.read failed _ or print_totals called
+  claim cli.read failed _ or print_totals called or print_pay called or cli.invalid called
   claim every print_totals(_) returned code { result == code }
-  claim never uses io.write_stdout except [print_totals]
+  claim every print_pay(_, _) returned code { result == code }
+  claim never uses io.write_stdout except [print_totals, print_pay]
 
-  options = cli.read<Options>("tally") catch e { return cli.report(e) }
-  print_totals(options.file)
+  options = cli.read<Options>("tally", reject_repeats: true) catch e { return cli.report(e) }
+  if options.rates is some(rates_file) { return print_pay(rates_file, options.files) }
+  if options.files.size > 1 {
+    return cli.report(cli.invalid("tally", "too many arguments for [SHEET]: expected at most 1"))
+  }
+
+  print_totals(options.files.first())
 }
 
 fn print_totals(file: cli.FileOrDash?) -> u8 {
@@ -69,7 +84,7 @@ fn print_totals(file: cli.FileOrDash?) -> u8 {
   }
 
   settled = tally.settle(sheet.parse(bytes)) catch refused {
-    for mistake in refused.mistakes { io.print_error("line {mistake.line}: {mistake.reason}") }
+    for mistake in refused.mistakes { io.print_error(report.mistake_message(mistake)) }
     return io.report(exit_refused, "tally: no totals can be given until the sheet is mended")
   }
 
@@ -87,3 +102,63 @@ fn print_totals(file: cli.FileOrDash?) -> u8 {
 
   if settled.problems.is_empty() { 0 } else { exit_problems }
 }
+
+fn print_pay(rates_file: cli.File, files: [cli.FileOrDash]) -> u8 {
+  agreed = read_rates(rates_file) else return io.report(
+    exit_refused,
+    "tally: no pay can be worked out until the rates are mended",
+  )
+
+  // With no files, the one sheet is standard input.
+  sheet_count = max(files.size, 1)
+  var days = List<Day>()
+  for at in 0..sheet_count {
+    if read_day(files.get(at), agreed) is some(settled) { days.push(settled) }
+  }
+
+  if days.size < sheet_count {
+    return io.report(exit_refused, "tally: no pay can be worked out until the sheets are mended")
+  }
+
+  payroll = pay.work_out(days.flat_map(each => each.credits))
+  io.write_stdout(pay_table.format(payroll)) catch e {
+    return io.report(exit_output_lost, "tally: the report is incomplete: {e}")
+  }
+
+  if days.all(each => each.problems.is_empty()) { 0 } else { exit_problems }
+}
+
+// Returns none, once it has said why, if the rates can't be used.
+fn read_rates(file: cli.File) -> Rates? {
+  bytes = try read_bytes(file.path())
+  rates.parse(bytes) catch refused {
+    print_mistakes(file.text(), refused)
+    return none
+  }
+}
+
+// Reports the sheet's problems. Returns none, once it has said why, if the sheet refuses the job.
+fn read_day(file: cli.FileOrDash?, agreed: Rates) -> Day? {
+  name = file?.text() else "-"
+  bytes = try read_bytes(file?.path())
+  settled = day.settle(name, sheet.parse(bytes), agreed) catch refused {
+    print_mistakes(name, refused)
+    return none
+  }
+
+  for problem in settled.problems { print_about(name, report.problem_message(problem)) }
+  settled
+}
+
+fn read_bytes(path: Path?) -> List<u8>? {
+  (io.reader_or_stdin(path).read_all()) catch e {
+    Log.line("tally: {e}")
+    return none
+  }
+}
+
+fn print_mistakes(name: Str, refused: Refused) {
+  for mistake in refused.mistakes { print_about(name, report.mistake_message(mistake)) }
+}
+
+fn print_about(name: Str, message: Str) { io.print_error("{name}: {message}") }

@@ -3,6 +3,7 @@ import unicode
 import ./board { Account, Figure }
 import ./names
 import ./problems { Change, Problem }
+import ./sheet { Mistake }
 import ./tally { Total }
 
 // Returns a row for each shearer and class, in alphabetical order.
@@ -22,6 +23,8 @@ fn row(account: Account, total: Total) -> List<Text> {
     }
   }
 }
+
+pub fn mistake_message(mistake: Mistake) -> Text { "line {mistake.line}: {mistake.reason}" }
 
 pub fn problem_message(problem: Problem) -> Text {
   what: Text = match problem.fault {

@@ -1,0 +1,221 @@
+// These tests run the real `tally --pay` on a simulated machine.
+import server/scenarios { CommandResult, run_command, write_file }
+import ./main
+
+const rates: Str = embed "../examples/rates.txt"
+
+const monday = """
+  run 1
+  stand 1: reads 120, shearer Ana, class ewes
+  stand 2: reset, shearer Ben, class ewes
+  stand 1: reads 163, shearer Ben
+  stand 2: reads 48, shearer Ana
+  stand 1: reads 190
+  stand 2: reads 72
+
+  """
+
+const tuesday = """
+  run 1
+  stand 1: reads 0, shearer ANA, class Ewes
+  stand 2: reads 10, shearer ben, class lambs
+  stand 1: reads 31, reset, class rams
+  stand 1: reads 12
+  stand 2: reads 98
+
+  """
+
+fn with_job(scene: fn()) {
+  files = [("rates.txt", rates.bytes), ("mon.txt", monday.bytes), ("tue.txt", tuesday.bytes)]
+  scenarios.run(main.main, autostart: false, files: files, scene)
+}
+
+fn pay(sheets: Str, input: Str = "") -> CommandResult {
+  run_command("--pay rates.txt {sheets}", input: input)
+}
+
+fn refusal(what: Str, messages: [Str]) -> CommandResult {
+  last = "tally: no pay can be worked out until the {what} are mended"
+  CommandResult { exit_code: 2, stderr: "{messages.join("\n")}\n{last}\n" }
+}
+
+test "a job's days are added up and paid, in either order" with scenarios {
+  stdout = """
+    Shearer  Class  Head    Rate     Pay
+    Ana      ewes     98  245.50  240.59
+    Ana      rams     12  491.00   58.92
+    Ana      all:    110          299.51
+    Ben      ewes     75  260.00  195.00
+    Ben      lambs    88  210.50  185.24
+    Ben      all:    163          380.24
+    all:     ewes    173          435.59
+    all:     lambs    88          185.24
+    all:     rams     12           58.92
+    all:     all:    273          679.75
+
+    """
+  with_job(() => {
+    expect pay("tue.txt mon.txt") == CommandResult { stdout }
+    expect pay("mon.txt tue.txt") == CommandResult { stdout }
+  })
+}
+
+test "names match across files, and each row is rounded once" with scenarios {
+  own_rates = """
+    shearer O'Neil, class rams: 0
+    class ewes: 245.5
+    class lambs: 210.50
+    SHEARER O’NEIL
+    class hoggets: 230.49
+
+    """
+  first = """
+    stand 1: reads 0, shearer o’neil, class ewes
+    stand 1: reads 1, vacant
+    stand 2: reads 0, shearer O'Neil, class lambs
+    stand 2: reads 1, vacant
+
+    """
+  second = """
+    stand 1: reads 0, shearer O’Neil, class ewes
+    stand 1: reads 1, vacant
+    stand 2: reads 0, shearer O’Neil, class rams
+    stand 2: reads 3, vacant
+
+    """
+  third = """
+    stand 1: reads 0, shearer O'Neil, class ewes
+    stand 1: reads 1, vacant
+    stand 2: reads 0, shearer O'Neil, class hoggets
+    stand 2: reads 1, vacant
+
+    """
+  stdout = """
+    Shearer  Class    Head    Rate    Pay
+    O'Neil   ewes        3  245.50   7.37
+    O'Neil   hoggets     1  230.49   2.30
+    O'Neil   lambs       1  210.50   2.11
+    O'Neil   rams        3    0.00   0.00
+    O'Neil   all:        8          11.78
+    all:     ewes        3           7.37
+    all:     hoggets     1           2.30
+    all:     lambs       1           2.11
+    all:     rams        3           0.00
+    all:     all:        8          11.78
+
+    """
+  with_job(() => {
+    write_file("rates.txt", own_rates)
+    write_file("mon.txt", first)
+    write_file("wed.txt", third)
+    expect pay("mon.txt - wed.txt", second) == CommandResult { stdout }
+  })
+}
+
+test "problems are reported sheet by sheet, and a withheld row names its sheets" with scenarios {
+  wednesday = """
+    stand 1: reads 50, shearer Ana, class ewes
+    stand 1: reads 40
+    stand 2: reads 0, shearer Cy, class lambs
+    stand 2: reads 100, vacant
+
+    """
+  stdout = """
+    Shearer  Class      Head    Rate       Pay
+    Ana      ewes   withheld  245.50  withheld  see wed.txt, mon.txt
+    Ana      rams         12  491.00     58.92
+    Ana      all:   withheld          withheld
+    Ben      ewes   withheld  260.00  withheld  see mon.txt
+    Ben      lambs        88  210.50    185.24
+    Ben      all:   withheld          withheld
+    Cy       lambs       100  210.50    210.50
+    Cy       all:        100            210.50
+    all:     ewes   withheld          withheld
+    all:     lambs       188            395.74
+    all:     rams         12             58.92
+    all:     all:   withheld          withheld
+
+    """
+  stderr = """
+    wed.txt: line 2: stand 1 drops from 50 (line 1) to 40 with no reset noted; withheld: Ana (ewes)
+    mon.txt: line 4: stand 1 changes hands with no reading on this line; withheld: Ana (ewes), Ben (ewes)
+
+    """
+  with_job(() => {
+    write_file("wed.txt", wednesday)
+    write_file("mon.txt", monday.replace("reads 163, ", ""))
+    expect pay("wed.txt tue.txt mon.txt") == CommandResult { exit_code: 1, stdout, stderr }
+  })
+}
+
+test "a job on which nobody shore has just its sum, even with a rise at a vacant stand"
+    with scenarios {
+  wet = "# rained off\nrun 1\nstand 1: reads 4, class wethers\n"
+  stdout = "Shearer  Class  Head  Rate   Pay\nall:     all:      0        0.00\n"
+  stderr = "-: line 4: stand 1 rises from 4 (line 3) to 6 while vacant\n"
+  with_job(() => {
+    write_file("wet.txt", wet)
+    expect pay("wet.txt") == CommandResult { stdout }
+    expect pay("", "{wet}stand 1: reads 6") == CommandResult { exit_code: 1, stdout, stderr }
+  })
+}
+
+test "a shearer who isn't in the crew refuses the job" with scenarios {
+  slipped = """
+    run 1
+    stand 1: reads 0, shearer Ben, class ewes
+    stand 1: reads 40, vacant
+    stand 2: reads 0, shearer Anna, class ewes
+    stand 2: reads 0, vacant
+
+    """
+  with_job(() => {
+    write_file("tue.txt", slipped)
+    expect pay("mon.txt tue.txt")
+      == refusal("sheets", ["tue.txt: line 4: Anna holds a stand but isn't in the crew"])
+  })
+}
+
+test "a class with only somebody else's rate refuses the job" with scenarios {
+  input = """
+    stand 1: reads 0, shearer Ana, class ewes
+    stand 1: reads 30, class rams
+    stand 1: reads 34
+
+    """
+  with_job(() => {
+    write_file("rates.txt", "class ewes: 245.50\nshearer Ana\nshearer Ben, class rams: 500\n")
+    expect pay("", input) == refusal("sheets", ["-: line 2: Ana has no rate for rams"])
+  })
+}
+
+test "what's wrong with the rates is reported first" with scenarios {
+  with_job(() => {
+    write_file("rates.txt", "class ewes: 245.50\nshearer Ana\nshearer Ben\nclass EWES: 245.50\n")
+    expected = refusal("rates", ["rates.txt: line 4: class EWES already has a rate, on line 1"])
+    expect pay("mon.txt") == expected
+    expect pay("missing.txt -", "nonsense") == expected
+    expect run_command("--pay x missing.txt")
+      == refusal("rates", [`tally: "x": no such file or folder`])
+  })
+}
+
+test "every sheet at fault is reported, and no class carries over" with scenarios {
+  with_job(() => {
+    write_file("day 3.txt", "stand 1: reads 190, shearer Ana")
+    expect pay("x mon.txt './day 3.txt' -", "\nstand 1: reads 9o") == refusal("sheets", [
+      `tally: "x": no such file or folder`,
+      `./day 3.txt: line 1: Ana takes stand 1, which has no class yet: add one, as in ", class ewes"`,
+      `-: line 2: expected a number in plain digits, but found "9o"`,
+    ])
+  })
+}
+
+test "--pay takes one file" with scenarios {
+  with_job(() => {
+    for arguments in ["--pay", "--pay - mon.txt", "--pay rates.txt --pay rates.txt mon.txt"] {
+      ran = run_command(arguments)
+      expect (ran.exit_code, ran.stdout) == (2, "")
+    }
+  })
+}
