@@ -95,3 +95,4 @@ match across the sheets and the rates as they do within a sheet. These refuse th
 - A shearer holds a stand but isn't in the crew, or holds it under a class that they have no rate
   for, even if the total is 0 or withheld. Each such shearer, or shearer and class, is reported at
   the sheet's first line where it happens.
+- Two sheets have the same name or the same bytes, since a day would be paid twice.

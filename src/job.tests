@@ -211,6 +211,43 @@ test "every sheet at fault is reported, and no class carries over" with scenario
   })
 }
 
+test "two sheets with the same bytes refuse the job, even empty ones" with scenarios {
+  twice = "have the same bytes, so a day would be paid twice"
+  with_job(() => {
+    write_file("copy.txt", monday)
+    write_file("empty.txt", "")
+    expect pay("mon.txt tue.txt copy.txt")
+      == refusal("sheets", ["tally: mon.txt and copy.txt {twice}"])
+    expect pay("empty.txt -") == refusal("sheets", ["tally: empty.txt and - {twice}"])
+    expect pay("- mon.txt ./mon.txt", monday)
+      == refusal("sheets", ["tally: - and mon.txt {twice}", "tally: - and ./mon.txt {twice}"])
+    expect pay("mon.txt -", "{monday}# Wednesday went just the same.").exit_code == 0
+  })
+}
+
+test "two sheets with the same name refuse the job" with scenarios {
+  name = each("mon.txt", "-")
+  message = "tally: {name} and {name} have the same name, so a day would be paid twice"
+  with_job(() => {
+    expect pay("{name} tue.txt {name}", monday) == refusal("sheets", [message])
+  })
+}
+
+test "a copy is still checked, and a refused job's other sheets report their problems"
+    with scenarios {
+  slipped = "stand 1: reads 0, shearer Anna, class ewes"
+  with_job(() => {
+    write_file("mon.txt", slipped)
+    write_file("tue.txt", slipped)
+    expect pay("mon.txt tue.txt -", slipped.replace("Anna", "Ana")) == refusal("sheets", [
+      "mon.txt: line 1: Anna holds a stand but isn't in the crew",
+      "tally: mon.txt and tue.txt have the same bytes, so a day would be paid twice",
+      "tue.txt: line 1: Anna holds a stand but isn't in the crew",
+      "-: line 1: stand 1 is held but has no reading after this line; withheld: Ana (ewes)",
+    ])
+  })
+}
+
 test "--pay takes one file" with scenarios {
   with_job(() => {
     for arguments in ["--pay", "--pay - mon.txt", "--pay rates.txt --pay rates.txt mon.txt"] {

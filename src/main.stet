@@ -103,6 +103,9 @@ fn print_totals(file: cli.FileOrDash?) -> u8 {
   if settled.problems.is_empty() { 0 } else { exit_problems }
 }
 
+// The names of a job's sheets so far, and the first of them to have each content.
+data Seen { names: Set<Text> = Set(), by_bytes: Map<List<u8>, Text> = Map() }
+
 fn print_pay(rates_file: cli.File, files: [cli.FileOrDash]) -> u8 {
   agreed = read_rates(rates_file) else return io.report(
     exit_refused,
@@ -111,9 +114,9 @@ fn print_pay(rates_file: cli.File, files: [cli.FileOrDash]) -> u8 {
 
   // With no files, the one sheet is standard input.
   sheet_count = max(files.size, 1)
-  var days = List<Day>()
+  var days = List<Day>(), seen = Seen {}
   for at in 0..sheet_count {
-    if read_day(files.get(at), agreed) is some(settled) { days.push(settled) }
+    if read_day(files.get(at), agreed, edit seen) is some(settled) { days.push(settled) }
   }
 
   if days.size < sheet_count {
@@ -137,10 +140,27 @@ fn read_rates(file: cli.File) -> Rates? {
   }
 }
 
-// Reports the sheet's problems. Returns none, once it has said why, if the sheet refuses the job.
-fn read_day(file: cli.FileOrDash?, agreed: Rates) -> Day? {
+// Returns none, once it has said why, if the sheet refuses the job.
+fn read_day(file: cli.FileOrDash?, agreed: Rates, edit seen: Seen) -> Day? {
+  // This comes before reading, since standard input can only be read once.
   name = file?.text() else "-"
+  if not seen.names.add(name) {
+    print_repeat(name, name, "name")
+    return none
+  }
+
   bytes = try read_bytes(file?.path())
+  original: Text = seen.by_bytes.get_or_insert(bytes, name)
+  if original == name { return settle_day(name, bytes, agreed) }
+
+  // The copy may be the one that's kept, so it's checked too.
+  print_repeat(original, name, "bytes")
+  _ = settle_day(name, bytes, agreed)
+  none
+}
+
+// Reports the sheet's problems, or else reports its mistakes and returns none.
+fn settle_day(name: Str, bytes: [u8], agreed: Rates) -> Day? {
   settled = day.settle(name, sheet.parse(bytes), agreed) catch refused {
     print_mistakes(name, refused)
     return none
@@ -155,6 +175,10 @@ fn read_bytes(path: Path?) -> List<u8>? {
     Log.line("tally: {e}")
     return none
   }
+}
+
+fn print_repeat(first: Str, second: Str, what: Str) {
+  io.print_error("tally: {first} and {second} have the same {what}, so a day would be paid twice")
 }
 
 fn print_mistakes(name: Str, refused: Refused) {
