@@ -1,0 +1,40 @@
+#!/bin/sh
+# Runs jobs far larger than any real one through the built program, $PROGRAM.
+set -eu
+
+# 2,000 sheets each have the largest reading 50 times, at the highest rate.
+echo 'shearer Ana, class ewes: 99999.99' > rates
+awk 'BEGIN {
+  for (day = 0; day < 2000; day++) {
+    file = "day" day
+    print "stand " day ": reset, shearer Ana, class ewes" > file
+    for (i = 0; i < 50; i++) print "stand " day ": reads 9223372036854775807, reset" > file
+    close(file)
+  }
+}'
+"$PROGRAM" --pay rates day* > out
+[ "$(tail -n 1 out | tr -s ' ')" = 'all: all: 922337203685477580700000 922337111451757212152241930.00' ]
+
+# 50,000 shearers each have a class and a rate of their own, and one sheet comes through a pipe.
+awk 'BEGIN { for (i = 0; i < 50000; i++) print "shearer S" i ", class C" i ": 0.25" }' > crew
+awk 'BEGIN {
+  for (i = 0; i < 50000; i++) print "stand 1: reads " i ", shearer S" i ", class C" i
+  print "stand 1: reads 50000"
+}' > crowd
+tr 'SC' 'sc' < crowd | "$PROGRAM" --pay crew crowd - > out
+[ "$(grep -c '' out)" = 150002 ]
+[ "$(tail -n 1 out | tr -s ' ')" = 'all: all: 100000 500.00' ]
+
+# None of them is in the first job's crew.
+code=0
+"$PROGRAM" --pay rates crowd > out 2> err || code=$?
+[ "$code" = 2 ]
+[ ! -s out ]
+[ "$(grep -c "^crowd: line .* isn't in the crew" err)" = 50000 ]
+
+if [ -w /dev/full ]; then
+  code=0
+  "$PROGRAM" --pay rates day0 > /dev/full 2> err || code=$?
+  [ "$code" = 3 ]
+  grep -q 'the report is incomplete' err
+fi
