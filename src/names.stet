@@ -23,6 +23,7 @@ pub type Spellings { by_key: Map<Text, Text> }
   claim every filed_under, spelling in @by_key { key(spelling) == filed_under }
 
 pub spec fn Spellings.has(self, spelling: Text) -> Bool { @by_key.get(key(spelling)) == spelling }
+pub spec fn Spellings.has_key(self, name_key: Text) -> Bool { @by_key.has(name_key) }
 
 pub fn Spellings.new() -> Spellings { Spellings { by_key: Map() } }
 
@@ -30,6 +31,10 @@ pub fn Spellings.first(edit self, name: Str) -> Text {
   claim key(result) == key(name) and @has(result)
   claim every earlier: Text {
     if (old self).has(earlier) { @has(earlier) }
+  }
+
+  claim every other: Text {
+    @has_key(other) == ((old self).has_key(other) or other == key(name))
   }
 
   @by_key.get_or_insert(key(name), name)

@@ -1,7 +1,7 @@
 // Reads the whole file of rates, and says what each shearer is paid for each class.
 import ./board { Account }
 import ./names { Spellings }
-import ./rate_line { Rate }
+import ./rate_line { Rate, RateLine }
 import ./sheet { Mistake, Refused }
 
 // What a rate is for, by the keys of the names. A class rate has no shearer.
@@ -23,6 +23,11 @@ pub fn Rates.is_in_crew(self, shearer: Str) -> Bool { @crew.find(shearer) is not
 
 // Returns none if the shearer isn't in the crew, or has no rate for the class.
 pub fn Rates.terms(self, account: Account) -> Terms? {
+  claim if result is some(found) {
+    is_same_name(found.account.shearer, account.shearer)
+      and is_same_name(found.account.class, account.class)
+  }
+
   shearer = try @crew.find(account.shearer)
   class = try @classes.find(account.class)
   own = @by_scope.get(scope_of(account.shearer, account.class))
@@ -30,33 +35,156 @@ pub fn Rates.terms(self, account: Account) -> Terms? {
   Terms { account: Account { shearer, class }, rate: listed.rate }
 }
 
-pub fn parse(bytes: [u8]) -> Rates { parse_lines(sheet.lines(bytes)) }
+spec fn is_same_name(one: Text, other: Text) -> Bool { names.key(one) == names.key(other) }
+
+// Totals share their terms, and so a row of pay, just if they have the same shearer and class.
+pub proof fn terms_follow_names(agreed: Rates, one: Account, other: Account) {
+  require agreed.terms(one) is not none
+  claim (agreed.terms(one) == agreed.terms(other))
+    == (is_same_name(one.shearer, other.shearer) and is_same_name(one.class, other.class))
+  claim if agreed.terms(one)?.account == agreed.terms(other)?.account {
+    agreed.terms(one) == agreed.terms(other)
+  }
+}
+
+// The line puts the shearer who has this key in the crew.
+spec fn lists(line: RateLine, key: Text) -> Bool {
+  line.shearer is some(name) and names.key(name) == key
+}
+
+// What the line gives a rate for.
+spec fn scope_on(line: RateLine) -> Scope? {
+  price = line.price else return none
+  name = line.shearer else return Scope { shearer: none, class: names.key(price.class) }
+  Scope { shearer: names.key(name), class: names.key(price.class) }
+}
+
+spec fn is_priced(lines: [RateLine], scope: Scope) -> Bool {
+  any line in lines { scope_on(line) == scope }
+}
+
+spec fn is_second_rate(lines: [RateLine], at: Int) -> Bool {
+  0 <= at < lines.size and scope_on(lines[at]) is some(scope) and is_priced(lines[..at], scope)
+}
+
+// The shearer is in the crew, and this is their own rate, or the class's if they have none. The
+// names are keys.
+spec fn is_due(lines: [RateLine], shearer: Text, class: Text, rate: Rate) -> Bool {
+  own = Scope { shearer, class }
+  scope = if is_priced(lines, own) { own } else { Scope { shearer: none, class } }
+  (any line in lines { lists(line, shearer) })
+    and (any line in lines { scope_on(line) == scope and line.price?.rate == rate })
+}
 
 // Fails with every line that can't be understood, or that gives a second rate.
-fn parse_lines(texts: [[u8]]) -> Rates {
-  var crew = Spellings(), classes = Spellings(), by_scope = Map<Scope, Listed>()
-  var mistakes = List<Mistake>()
+pub fn parse(bytes: [u8]) -> Rates {
+  claim before collect(lines) { last parse_lines returned (parsed, _) and lines == parsed }
+  claim if succeeds {
+    last parse_lines returned (_, unreadable) and unreadable.is_empty()
+  }
+
+  claim if succeeds {
+    last collect returned (collected, repeated)
+      and repeated.is_empty()
+      and identical(result, collected)
+  }
+
+  (lines, unreadable) = parse_lines(sheet.lines(bytes))
+  (collected, repeated) = collect(lines)
+  mistakes = (unreadable + repeated).sorted_by(mistake => mistake.line)
+  if not mistakes.is_empty() { fail Refused { mistakes } }
+  collected
+}
+
+// A line that can't be understood is returned as a blank one, and as a mistake.
+fn parse_lines(texts: [[u8]]) -> (List<RateLine>, List<Mistake>) {
+  claim result.0.size == texts.size
+  claim every at, text in texts {
+    if rate_line.parse(text) returns line { result.0[at] == line }
+  }
+
+  claim every at, text in texts {
+    rate_line.parse(text) succeeds or any mistake in result.1 { mistake.line == at + 1 }
+  }
+
+  claim every mistake in result.1 {
+    1 <= mistake.line <= texts.size and rate_line.parse(texts[mistake.line - 1]) fails
+  }
+
+  var lines = List<RateLine>(), mistakes = List<Mistake>()
   for index, text in texts {
-    parsed = rate_line.parse(text) catch e {
+    line = rate_line.parse(text) catch e {
       mistakes.push(Mistake { line: index + 1, reason: e.reason })
-      continue
+      RateLine {}
     }
 
-    if parsed.shearer is some(name) { _ = crew.first(name) }
-    price = parsed.price else continue
+    lines.push(line)
+  }
+
+  (lines, mistakes)
+}
+
+fn collect(lines: [RateLine]) -> (Rates, List<Mistake>) {
+  // The mistakes point to each second rate, and to nothing else.
+  claim every mistake in result.1 { is_second_rate(lines, mistake.line - 1) }
+  claim every at in 0..lines.size {
+    if is_second_rate(lines, at) {
+      any mistake in result.1 { mistake.line == at + 1 }
+    }
+  }
+
+  // If there are none, everybody gets the rate that they're due, and no terms where none is due.
+  claim if result.1.is_empty() {
+    every account: Account {
+      every rate: Rate {
+        (result.0.terms(account)?.rate == rate)
+          == is_due(lines, names.key(account.shearer), names.key(account.class), rate)
+      }
+    }
+  }
+
+  var crew = Spellings(), classes = Spellings(), by_scope = Map<Scope, Listed>()
+  var mistakes = List<Mistake>()
+  for index, line in lines {
+    invariant every key: Text {
+      crew.has_key(key) == any earlier in lines[..index] { lists(earlier, key) }
+    }
+
+    invariant every each: Scope { by_scope.has(each) == is_priced(lines[..index], each) }
+    invariant every each, listed in by_scope {
+      1 <= listed.line <= index
+        and scope_on(lines[listed.line - 1]) == each
+        and lines[listed.line - 1].price?.rate == listed.rate
+        and classes.has_key(each.class)
+    }
+
+    invariant every mistake in mistakes { is_second_rate(lines, mistake.line - 1) }
+    invariant every at in 0..index {
+      if is_second_rate(lines, at) {
+        any mistake in mistakes { mistake.line == at + 1 }
+      }
+    }
+
+    invariant every earlier in lines[..index] {
+      if mistakes.is_empty() and scope_on(earlier) is some(each) {
+        by_scope.get(each)?.rate == earlier.price?.rate
+      }
+    }
+
+    if line.shearer is some(name) { _ = crew.first(name) }
+    price = line.price else continue
     _ = classes.first(price.class)
 
-    scope = scope_of(parsed.shearer, price.class)
+    scope = scope_of(line.shearer, price.class)
     if by_scope.get(scope) is some(first) {
-      reason = second_rate_reason(parsed.shearer, price.class, first.line)
+      reason = second_rate_reason(line.shearer, price.class, first.line)
       mistakes.push(Mistake { line: index + 1, reason })
     } else {
       by_scope[scope] = Listed { rate: price.rate, line: index + 1 }
     }
   }
 
-  if not mistakes.is_empty() { fail Refused { mistakes } }
-  Rates { crew, classes, by_scope }
+  (Rates { crew, classes, by_scope }, mistakes)
 }
 
 fn second_rate_reason(shearer: Text?, class: Str, first_line: Int) -> Text {
