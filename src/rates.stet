@@ -133,7 +133,11 @@ fn collect(lines: [RateLine]) -> (Rates, List<Mistake>) {
     }
   }
 
-  // If there are none, everybody gets the rate that they're due, and no terms where none is due.
+  claim every name: Text {
+    result.0.is_in_crew(name) == any line in lines { lists(line, names.key(name)) }
+  }
+
+  // With no mistakes, everybody gets the rate that they're due, and no terms where none is due.
   claim if result.1.is_empty() {
     every account: Account {
       every rate: Rate {
