@@ -32,6 +32,10 @@ Options is cli.Cli { files as "SHEET", rates as "--pay RATES" }
 fn main() -> u8 {
   // A sound command line is acted on, and that alone decides the exit code and what's written.
   claim cli.read failed _ or print_totals called or print_pay called or cli.invalid called
+  claim before cli.invalid(_, _) {
+    last cli.read<Options> returned given and given.rates is none and given.files.size > 1
+  }
+
   claim every print_totals(_) returned code { result == code }
   claim every print_pay(_, _) returned code { result == code }
   claim never uses io.write_stdout except [print_totals, print_pay]
@@ -106,7 +110,35 @@ fn print_totals(file: cli.FileOrDash?) -> u8 {
 // The names of a job's sheets so far, and the first of them to have each content.
 data Seen { names: Set<Text> = Set(), by_bytes: Map<List<u8>, Text> = Map() }
 
+spec fn days_read() -> [Day] { read_day.calls.filter_map(call => call.result else none) }
+
 fn print_pay(rates_file: cli.File, files: [cli.FileOrDash]) -> u8 {
+  // What's paid is each sheet's credits, once, and only if no sheet refuses the job.
+  claim before pay.work_out(credits) {
+    read_day.calls.size == max(files.size, 1)
+      and not read_day returned none
+      and credits == days_read().flat_map(each => each.credits)
+  }
+
+  claim before io.write_stdout(table) {
+    last pay.work_out returned payroll and table == pay_table.format(payroll).bytes
+  }
+
+  // A job is refused just if its rates or one of its sheets are.
+  claim (result == 2) == (read_rates returned none or read_day returned none)
+  claim if result == 2 { io.write_stdout never called }
+
+  // Otherwise 0 and 1 mean that the table was written, and 0 that no sheet has a problem.
+  claim if io.write_stdout returned _ {
+    is_sound = every read_day(_, _, _) returned each {
+      each is some(settled) and settled.problems.is_empty()
+    }
+
+    result == if is_sound { 0 } else { 1 }
+  } else {
+    result == 2 or result == 3
+  }
+
   agreed = read_rates(rates_file) else return io.report(
     exit_refused,
     "tally: no pay can be worked out until the rates are mended",
@@ -116,6 +148,8 @@ fn print_pay(rates_file: cli.File, files: [cli.FileOrDash]) -> u8 {
   sheet_count = max(files.size, 1)
   var days = List<Day>(), seen = Seen {}
   for at in 0..sheet_count {
+    invariant days == days_read()
+
     if read_day(files.get(at), agreed, edit seen) is some(settled) { days.push(settled) }
   }
 
@@ -161,12 +195,24 @@ fn read_day(file: cli.FileOrDash?, agreed: Rates, edit seen: Seen) -> Day? {
 
 // Reports the sheet's problems, or else reports its mistakes and returns none.
 fn settle_day(name: Str, bytes: [u8], agreed: Rates) -> Day? {
+  // The boss is told of every problem, with its sheet's name.
+  claim if result is some(settled) {
+    every problem in settled.problems { print_about(name, report.problem_message(problem)) called }
+  }
+
   settled = day.settle(name, sheet.parse(bytes), agreed) catch refused {
     print_mistakes(name, refused)
     return none
   }
 
-  for problem in settled.problems { print_about(name, report.problem_message(problem)) }
+  for at, problem in settled.problems {
+    invariant every earlier in settled.problems[..at] {
+      print_about(name, report.problem_message(earlier)) called
+    }
+
+    print_about(name, report.problem_message(problem))
+  }
+
   settled
 }
 
