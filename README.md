@@ -1,8 +1,8 @@
 # tally
 
 Reads a sheep shearing tally sheet, and turns its counter readings into each shearer's totals by
-class, through resets and changes of stand. [FORMAT.md](FORMAT.md) specifies the sheet, and
-[examples/day.txt](examples/day.txt) is a short one.
+class, through resets and changes of stand. With `--pay`, it works out the pay for a whole job.
+[FORMAT.md](FORMAT.md) specifies the sheet, and [examples/day.txt](examples/day.txt) is a short one.
 
     $ stet build -o tmp/tally
     $ tmp/tally examples/day.txt
@@ -45,11 +45,48 @@ them:
   or vacates the one whose line was lost. Within one run, the sheet can't tell that from a move, so
   the mover is credited at both stands until that line.
 - The loss of a change of class. The sheep then count under the class before.
-- A misspelled name, which is another shearer or class, with rows of its own.
+- A misspelled name, which is another shearer or class, with rows of its own. `--pay` does notice
+  it, unless the rates have that name too.
+
+## The pay for a job
+
+`tally --pay RATES [SHEET...]` adds up a job's sheets, and pays them by a file that lists the crew and
+the rates per hundred head, such as [examples/rates.txt](examples/rates.txt).
+[FORMAT.md](FORMAT.md#the-rates) specifies it. With no sheet, or `-`, standard input is read, and is
+called `-`.
+
+    $ tmp/tally --pay examples/rates.txt examples/day.txt examples/next-day.txt
+    Shearer  Class  Head    Rate      Pay
+    Ana      ewes     97  245.50   238.14
+    Ana      lambs    57  210.50   119.99
+    Ana      rams     24  491.00   117.84
+    Ana      all:    178           475.97
+    Ben      ewes     75  260.00   195.00
+    Ben      lambs   176  210.50   370.48
+    Ben      all:    251           565.48
+    all:     ewes    172           433.14
+    all:     lambs   233           490.47
+    all:     rams     24           117.84
+    all:     all:    429          1041.45
+
+- There's a row for each shearer and class that has one on any sheet, with names as RATES first
+  spells them. Head is the sum over the sheets.
+- Pay is Head × Rate ÷ 100, worked out exactly and rounded once to the cent, with half a cent going
+  up. The sums, for each shearer, each class and the whole job, add their rows' rounded Pay.
+- If any sheet withholds a total, its row has `withheld` for Head and Pay, and ends with those
+  sheets, as in `see mon.txt, wed.txt`. Every sum that includes the row is withheld too.
+- Problems are reported sheet by sheet, and a message about a line begins with its file's name, as in
+  `mon.txt: line 4:`.
+- A file that can't be read, a refused sheet or any of [a job's mistakes](FORMAT.md#a-job) refuses
+  the whole job, with no table and exit code 2. Mistakes in RATES are reported first, and once it's
+  sound, every sheet at fault. The other exit codes are as above.
+
+A second copy of a day is only noticed if it has the same name or exactly the same bytes. One with
+another comment, or other line endings, is paid as another day.
 
 ## What's proved
 
-The proofs come in three stretches, and each holds for every input. src/rules.stet defines their
+The proofs come in stretches, and each holds for every input. src/rules.stet defines a sheet's
 terms, such as a drop or a total that's in doubt, and has to be read against FORMAT.md by eye.
 
 **From lines to records** (src/sheet.stet). These take the parser of a single line as given, and
@@ -88,20 +125,40 @@ also which spellings are one name (`key` in src/names.stet).
   changing a shearer or a class. And a mend can uncover another drop, which withholds that total,
   and whose own mend can change it.
 
-**From the input to the exit code** (src/main.stet). These take the table's layout and the messages'
-wording as given.
+**From the input to the exit code,** without `--pay` (`print_totals` in src/main.stet). These take the
+table's layout and the messages' wording as given.
 
 - What's settled is all that was read. Input that can't be read exits with 2.
 - Each problem's message is sent to standard error.
 - The table that's written is made from the settled totals. A refused sheet exits with 2. Any other
   exits with 3 if its table can't be written, or else with 1 if it has a problem and 0 if not.
 
+**From totals to pay.** These take the parser of a single line of the rates as given, and also which
+spellings are one name.
+
+- Rates that are accepted have no line that can't be understood, and no second rate. They give a
+  shearer in the crew their own rate for a class, or else the class's, and give no other
+  (src/rates.stet).
+- A sheet that would be accepted alone passes the check against the rates just if everybody who holds
+  a stand is in the crew and has a rate. Each of its totals is then passed on once, with that rate
+  (src/day.stet).
+- Totals share a row just if they have the same shearer and class. A row's head count is their sum,
+  and its pay is the nearest cent, with half going up. The totals' order changes neither
+  (src/pay.stet).
+- A row is withheld just if one of its totals is, and it names just those totals' sheets, in order.
+  Each sum is exactly that of its rows, and is withheld just if one of them is.
+- The table that's written is made from each accepted sheet's totals, once. If the rates or any sheet
+  is refused, nothing is written and the job exits with 2. Otherwise it exits with 3 if the table
+  isn't written, or else with 1 if a sheet has a problem and 0 if not (`print_pay` in src/main.stet).
+
 ## What's only tested
 
 - Opening the right file, splitting it into lines, parsing each one, and which spellings are one
   name. src/lookalikes.tests tries invisible characters, and each kind of apostrophe and hyphen.
 - That a refused sheet's mistakes are printed, the wording and order of all messages, and the
-  table's rows.
+  rows of both tables, including how the pay table spells names.
+- That `--pay` chooses the command, that each of a job's files reaches its parser whole, and that two
+  sheets with the same name or bytes are refused.
 - That one move gets one message, and that a `run` line refuses nothing unless somebody holds two
   stands at it. src/moves.tests tries one at each place in generated sheets.
 - That the rules themselves give each shearer the sheep that they really shore.
@@ -110,5 +167,8 @@ src/shed.tests simulates a shed, counts its sheep one by one, and checks the tal
 counts. It runs the real command, and reads back the table, the messages and the exit code, for a
 faithful sheet, one with several slips, and one that has lost a handover's line. It excuses a wrong
 total only for the slips above that can't be noticed.
+
+src/paybook.tests runs `--pay` on generated jobs, with their sheets in any order, and compares the
+table with one that's worked out the slow way in integers of any size.
 
 Arithmetic and indexes are checked at run time. It isn't proved that the command never panics.
