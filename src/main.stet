@@ -205,13 +205,7 @@ fn settle_day(name: Str, bytes: [u8], agreed: Rates) -> Day? {
     return none
   }
 
-  for at, problem in settled.problems {
-    invariant every earlier in settled.problems[..at] {
-      print_about(name, report.problem_message(earlier)) called
-    }
-
-    print_about(name, report.problem_message(problem))
-  }
+  for problem in settled.problems { print_about(name, report.problem_message(problem)) }
 
   settled
 }

@@ -185,7 +185,6 @@ pub proof fn order_is_ignored(credits: [Credit], reordered: [Credit], rows: [Row
     any other in others { other.terms == row.terms and other.amount == row.amount }
   }
 
-  permutation_has_same_items(credits, reordered)
   prove every row in rows {
     every other in others {
       if other.terms == row.terms { other.amount == row.amount }
@@ -201,9 +200,5 @@ proof fn rows_agree(row: Row, other: Row, credits: [Credit], reordered: [Credit]
   require pays_for(other, reordered.filter(credit => credit.terms == other.terms))
   claim row.amount == other.amount
 
-  own = credits.filter(credit => credit.terms == row.terms)
-  others = reordered.filter(credit => credit.terms == row.terms)
   permutation_filter(credits, reordered, credit => credit.terms == row.terms)
-  permutation_sum(own, others, credit => heads_in(credit))
-  permutation_has_same_items(own, others)
 }

@@ -162,13 +162,6 @@ fn collect(lines: [RateLine]) -> (Rates, List<Mistake>) {
         and classes.has_key(each.class)
     }
 
-    invariant every mistake in mistakes { is_second_rate(lines, mistake.line - 1) }
-    invariant every at in 0..index {
-      if is_second_rate(lines, at) {
-        any mistake in mistakes { mistake.line == at + 1 }
-      }
-    }
-
     invariant every earlier in lines[..index] {
       if mistakes.is_empty() and scope_on(earlier) is some(each) {
         by_scope.get(each)?.rate == earlier.price?.rate
