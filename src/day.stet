@@ -64,6 +64,7 @@ pub fn settle(name: Str, written: Sheet, agreed: Rates) -> Day {
 // Returns the first line on which each gap shows.
 fn first_gaps(entries: [Entry], agreed: Rates) -> Map<Gap, Int> {
   proved require sheet.is_numbered_in_order(entries)
+  claim result.is_empty() == every at in 0..entries.size { gap_at(entries, at, agreed) is none }
   claim every at, entry in entries {
     if gap_at(entries, at, agreed) is some(gap) {
       result.get(gap) is some(line) and line <= entry.line
