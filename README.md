@@ -157,8 +157,8 @@ spellings are one name.
   name. src/lookalikes.tests tries invisible characters, and each kind of apostrophe and hyphen.
 - That a refused sheet's mistakes are printed, the wording and order of all messages, and the
   rows of both tables, including how the pay table spells names.
-- That `--pay` chooses the command, that each of a job's files reaches its parser whole, and that two
-  sheets with the same name or bytes are refused.
+- That `--pay` chooses the command, that each of a job's files is read whole and handed through the
+  steps above, and that two sheets with the same name or bytes are refused.
 - That one move gets one message, and that a `run` line refuses nothing unless somebody holds two
   stands at it. src/moves.tests tries one at each place in generated sheets.
 - That the rules themselves give each shearer the sheep that they really shore.
