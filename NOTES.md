@@ -1,11 +1,10 @@
 # Notes
 
 ## Open questions
-- **Does a refused job still report problems?** Each sheet is taken to report what it would alone:
-  its mistakes if it has any, and otherwise its problems. So one sheet's problems are shown even if
-  another refuses the job.
-- **Is a shearer who isn't in the crew also reported for a class that has no rate?** They're taken to
-  get one message on each sheet, since the name may be a slip for somebody who has their own rate.
+- **Are a shearer's names one person when a sheet is checked, too?** With `--pay` they're taken to be,
+  as rules 5 and 7 need. So Ana left on one stand and Annie on another refuses the job, and
+  `shearer Annie` on Ana's stand isn't a handover, and needs no reading. Without `--pay` they're still
+  two people, so a sheet can pass one way and not the other.
 
 ## Rules that must always hold
 1. Every sheep is credited once, to the shearer who held the stand, under the class being shorn
@@ -21,6 +20,9 @@
    exactly that of its rows, whatever the sheets' order.
 9. I'm never shown a head count or an amount that includes a withheld total, and nothing else is
    withheld.
+10. A name stands for one shearer at most, and the sheep shorn under it are paid to that shearer
+    alone.
+11. Rates with no `also` line give the same table and exit code as before there were such lines.
 
 ## Other rules
 - FORMAT.md has the rules of the sheet: its grammar, what refuses it, and what each problem withholds.
@@ -36,7 +38,12 @@
   the next run starts", whichever part of it was broken.
 - RATES has to be a file, so `--pay -` is refused. So is a second `--pay`.
 - All the mistakes in RATES are reported together, and no sheet is read until it has none.
-- A message about a sheet spells names as that sheet does, though the pay table follows RATES.
+- A message about a sheet spells names as that sheet does, though the pay table follows RATES. If
+  the sheet uses several of a shearer's names, its messages all use the first.
+- A line with `also` that's a mistake still puts its shearer in the crew, and still counts as giving
+  the name. So if Blue is given to Ana, to Ben and to Ana again, the last two lines are both reported.
+  A line that can't be understood counts for nothing.
+- A line with both of the mistakes about another name is reported as giving a name that's in the crew.
 - A sheet whose name is repeated is read only once. A copy under another name is reported with the
   first sheet that has those bytes, and is still checked. Two empty sheets count as copies.
 - A rise at a vacant stand is paid to nobody. The job exits with 1, even if nothing is withheld.
@@ -53,3 +60,6 @@ The owner has settled these:
 - Names that differ by an accent or a letter are different names, and aren't queried.
 - A stand's missing class keeps its own message. So an unfinished move to such a stand gets one
   message for the move and another for the class.
+- A refused job still reports its other sheets' problems. Each sheet reports its mistakes if it has
+  any, and otherwise its problems.
+- Somebody who isn't in the crew gets one message on each sheet, and none for a class with no rate.
