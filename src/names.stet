@@ -18,6 +18,15 @@ fn plain_punctuation(char: Char) -> Char {
   }
 }
 
+// The other names that shearers go by. Each one's key leads to the key of its shearer's own name.
+pub data Aliases { owners: Map<Text, Text> = Map() }
+
+// Two names are one shearer if this gives them the same key.
+pub fn Aliases.shearer_key(self, name: Str) -> Text {
+  name_key = key(name)
+  @owners.get(name_key) else name_key
+}
+
 // The first spelling of each name, so that "Ana" and "ANA" are one shearer.
 pub type Spellings { by_key: Map<Text, Text> }
   claim every filed_under, spelling in @by_key { key(spelling) == filed_under }

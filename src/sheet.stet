@@ -1,6 +1,6 @@
 // Reads a whole tally sheet into numbered records.
 import ./line { Record }
-import ./names { Spellings }
+import ./names { Aliases, Spellings }
 
 pub data Entry {
   line: Int,
@@ -25,10 +25,10 @@ pub spec fn is_numbered_in_order(entries: [Entry]) -> Bool {
 pub data Mistake { line: Int, reason: Text }
 pub data Refused { mistakes: List<Mistake> }
 
-// The records are the same, apart from how a name is spelled.
-spec fn says_the_same(kept: Record, written: Record) -> Bool {
+// The records are the same, apart from how a name is spelled, or which of a shearer's is used.
+spec fn says_the_same(kept: Record, written: Record, aliases: Aliases) -> Bool {
   is_same_holder = match (kept.holder, written.holder) {
-    (:shearer(one), :shearer(other)) => names.key(one) == names.key(other)
+    (:shearer(one), :shearer(other)) => aliases.shearer_key(one) == aliases.shearer_key(other)
     else => kept.holder == written.holder
   }
 
@@ -45,9 +45,9 @@ spec fn says_the_same(kept: Record, written: Record) -> Bool {
 }
 
 // Where the records have the same shearer or class, they spell it the same way.
-spec fn are_spelled_alike(first: Record, second: Record) -> Bool {
+spec fn are_spelled_alike(first: Record, second: Record, aliases: Aliases) -> Bool {
   (if first.holder is :shearer(one) and second.holder is :shearer(other) {
-    names.key(one) != names.key(other) or one == other
+    aliases.shearer_key(one) != aliases.shearer_key(other) or one == other
   })
     and (if first.class is some(one) and second.class is some(other) {
       names.key(one) != names.key(other) or one == other
@@ -63,17 +63,21 @@ spec fn has_run(texts: [[u8]], from: Int, to: Int) -> Bool {
   any index, text in texts { from <= index < to and is_run(text) }
 }
 
-pub fn parse(bytes: [u8]) -> Sheet { parse_lines(lines(bytes)) }
+// Each shearer is left with the first name that the sheet uses for them, so that the rules about
+// stands and handovers see one person.
+pub fn parse(bytes: [u8], aliases: Aliases = Aliases {}) -> Sheet {
+  parse_lines(lines(bytes), aliases)
+}
 
 // Fails with every line that can't be understood.
-fn parse_lines(texts: [[u8]]) -> Sheet {
+fn parse_lines(texts: [[u8]], aliases: Aliases) -> Sheet {
   // No line is skipped: each is understood, and each record is kept under its line's number.
   claim succeeds == every text in texts { line.parse(text) succeeds }
   claim if succeeds {
     every index, text in texts {
       if line.parse(text) returns :record(written) {
         any entry in result.entries {
-          entry.line == index + 1 and says_the_same(entry.record, written)
+          entry.line == index + 1 and says_the_same(entry.record, written, aliases)
         }
       }
     }
@@ -99,7 +103,7 @@ fn parse_lines(texts: [[u8]]) -> Sheet {
   // Each name is left with one spelling, so that no total is split between two.
   claim if succeeds {
     every first in result.entries {
-      every second in result.entries { are_spelled_alike(first.record, second.record) }
+      every second in result.entries { are_spelled_alike(first.record, second.record, aliases) }
     }
   }
 
@@ -119,18 +123,19 @@ fn parse_lines(texts: [[u8]]) -> Sheet {
   }
 
   var entries = List<Entry>(), last_run_line = 0, mistakes = List<Mistake>()
-  var shearers = Spellings(), classes = Spellings()
+  var shearers = Map<Text, Text>(), classes = Spellings()
   for index, text in texts {
     invariant every at in 0..index {
       if line.parse(texts[at]) returns :record(written) {
         any entry in entries {
-          entry.line == at + 1 and says_the_same(entry.record, written)
+          entry.line == at + 1 and says_the_same(entry.record, written, aliases)
         }
       }
     }
 
+    invariant every key, name in shearers { aliases.shearer_key(name) == key }
     invariant every entry in entries {
-      (if entry.record.holder is :shearer(name) { shearers.has(name) })
+      (if entry.record.holder is :shearer(name) { shearers.get(aliases.shearer_key(name)) == name })
         and (if entry.record.class is some(name) { classes.has(name) })
     }
 
@@ -151,7 +156,10 @@ fn parse_lines(texts: [[u8]]) -> Sheet {
       :run => last_run_line = index + 1
       :record(written) => {
         var record = written
-        if written.holder is :shearer(name) { record.holder = :shearer(shearers.first(name)) }
+        if written.holder is :shearer(name) {
+          record.holder = :shearer(shearers.get_or_insert(aliases.shearer_key(name), name))
+        }
+
         if written.class is some(name) { record.class = classes.first(name) }
         opens_run = last_run_line > (entries.last()?.line else 0)
         entries.push(Entry { line: index + 1, record, opens_run })

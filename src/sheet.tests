@@ -17,6 +17,20 @@ test "a name keeps its first spelling" {
   expect sheet.entries[1].record == Record { stand: 2, holder: :shearer("Zoë"), class: "Ewes" }
 }
 
+test "a shearer keeps the first of their names that the sheet uses, and a class is never renamed" {
+  aliases = Aliases { owners: Map.of_pairs([("annie", "ana"), ("nan", "ana")]) }
+  text = """
+    stand 1: shearer ANNIE, class Ana
+    stand 1: shearer Ben, class Annie
+    stand 1: shearer Ana, class Nan
+    stand 1: shearer Nan
+    """
+  records = parse(text, aliases).entries.map(entry => entry.record)
+  expect records.map(record => record.holder)
+    == [:shearer("ANNIE"), :shearer("Ben"), :shearer("ANNIE"), :shearer("ANNIE")]
+  expect records.filter_map(record => record.class) == ["Ana", "Annie", "Nan"]
+}
+
 test "names that differ by more than capitals stay apart, as do a shearer's and a class's" {
   other = each("Zoe", "Zoë B", "Zo")
   sheet = parse("stand 1: shearer Zoë, class Lamb\nstand 2: shearer {other}\nstand 3: shearer LAMB")
