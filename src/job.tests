@@ -25,16 +25,16 @@ const tuesday = """
 
   """
 
-fn with_job(scene: fn()) {
+pub fn with_job(scene: fn()) {
   files = [("rates.txt", rates.bytes), ("mon.txt", monday.bytes), ("tue.txt", tuesday.bytes)]
   scenarios.run(main.main, autostart: false, files: files, scene)
 }
 
-fn pay(sheets: Str, input: Str = "") -> CommandResult {
+pub fn pay(sheets: Str, input: Str = "") -> CommandResult {
   run_command("--pay rates.txt {sheets}", input: input)
 }
 
-fn refusal(what: Str, messages: [Str]) -> CommandResult {
+pub fn refusal(what: Str, messages: [Str]) -> CommandResult {
   last = "tally: no pay can be worked out until the {what} are mended"
   CommandResult { exit_code: 2, stderr: "{messages.join("\n")}\n{last}\n" }
 }

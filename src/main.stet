@@ -22,6 +22,7 @@ const exit_output_lost = 3
 //
 // With --pay, it reads each of a job's sheets, and prints the pay. RATES has lines like
 // "class ewes: 245.50", "shearer Ana" and "shearer Ben, class ewes: 260", per hundred head.
+// "shearer Ana, also Annie" says that a sheet may call Ana by that name too.
 data Options {
   files: List<cli.FileOrDash>,  // a sheet, or standard input if there's none; several need --pay
   rates: cli.File?,             // work out the pay for a whole job, with this crew and these rates
@@ -200,7 +201,7 @@ fn settle_day(name: Str, bytes: [u8], agreed: Rates) -> Day? {
     every problem in settled.problems { print_about(name, report.problem_message(problem)) called }
   }
 
-  settled = day.settle(name, sheet.parse(bytes), agreed) catch refused {
+  settled = day.settle(name, sheet.parse(bytes, agreed.aliases), agreed) catch refused {
     print_mistakes(name, refused)
     return none
   }

@@ -117,5 +117,6 @@ test "a missing file, and help" with scenarios {
     expect run_command("x")
       == CommandResult { exit_code: 2, stderr: "tally: \"x\": no such file or folder\n" }
     expect run_command("--help").stdout.contains("usage: tally")
+    expect run_command("--help").stdout.contains("shearer Ana, also Annie")
   })
 }

@@ -49,5 +49,5 @@ pub fn Spellings.first(edit self, name: Str) -> Text {
   @by_key.get_or_insert(key(name), name)
 }
 
-// Returns the name's first spelling, or none if it hasn't been seen.
-pub fn Spellings.find(self, name: Str) -> Text? { @by_key.get(key(name)) }
+// Returns the first spelling of the name with this key, or none if it hasn't been seen.
+pub fn Spellings.find(self, name_key: Str) -> Text? { @by_key.get(name_key) }

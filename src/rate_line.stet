@@ -7,8 +7,8 @@ pub type Rate = Int where 0 <= it <= 9_999_999
 
 pub data Price { class: Text, rate: Rate }
 
-// A line with both parts gives the shearer's own rate, and one with neither is blank.
-pub data RateLine { shearer: Text? = none, price: Price? = none }
+// A line with a shearer may give their own rate or another name. One with no parts is blank.
+pub data RateLine { shearer: Text? = none, price: Price? = none, alias: Text? = none }
 
 pub fn parse(bytes: [u8]) -> RateLine {
   content = line.content_of(bytes)
@@ -21,8 +21,12 @@ pub fn parse(bytes: [u8]) -> RateLine {
     ([["shearer", _, ..], ["class", _, ..]], some(rate)) => {
       RateLine { shearer: parse_name(parts[0]), price: parse_price(parts[1], rate) }
     }
+    ([["shearer", _, ..], ["also", _, ..]], none) => {
+      RateLine { shearer: parse_name(parts[0]), alias: parse_name(parts[1]) }
+    }
     else => fail unreadable(
-      `expected a line like "class ewes: 245.50", "shearer Ana" or "shearer Ben, class ewes: 260"`
+      `expected a line like "class ewes: 245.50", "shearer Ana", "shearer Ana, also Annie" or `
+        + `"shearer Ben, class ewes: 260"`
     )
   }
 }

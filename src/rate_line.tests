@@ -11,6 +11,16 @@ test "each kind of line in the rates" {
   expect parse("class ewes: 245.50") == RateLine { price }
   expect parse("shearer Ana") == RateLine { shearer: "Ana" }
   expect parse("shearer Ben, class ewes: 245.50") == RateLine { shearer: "Ben", price }
+  expect parse("shearer Ana, also Annie") == RateLine { shearer: "Ana", alias: "Annie" }
+}
+
+test "another name is written like any name, and any name may have the word also" {
+  expect parse("SHEARER Ben ,  ALSO  Big\tB\u{200b}en  # also: Benny, once")
+    == RateLine { shearer: "Ben", alias: "Big Ben" }
+  expect parse("shearer Di Also, also Also Ran")
+    == RateLine { shearer: "Di Also", alias: "Also Ran" }
+  expect parse("shearer Ana also Annie") == RateLine { shearer: "Ana also Annie" }
+  expect refusal("shearer Ana, also Annie class ewes").ends_with("is a comma missing?")
 }
 
 test "capitals, spaces, comments and invisible characters are as on a sheet" {
@@ -72,6 +82,13 @@ test "any other line in the rates is a mistake" {
     "shearer Ana, shearer Ben",
     "class ewes, shearer Ana: 5",
     "shearer Ana, class ewes, class rams: 5",
+    "also Annie",
+    "shearer, also Annie",
+    "shearer Ana, also",
+    "shearer Ana, also Annie: 5",
+    "shearer Ana, also Annie, also Nan",
+    "shearer Ana, also Annie, class ewes: 5",
+    "class ewes, also Merino",
     "run 1",
     "stand 1: reads 4",
   )

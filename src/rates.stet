@@ -1,6 +1,6 @@
 // Reads the whole file of rates, and says what each shearer is paid for each class.
 import ./board { Account }
-import ./names { Spellings }
+import ./names { Aliases, Spellings }
 import ./rate_line { Rate, RateLine }
 import ./sheet { Mistake, Refused }
 
@@ -10,7 +10,12 @@ data Scope { shearer: Text?, class: Text }
 // A rate, and the line that gives it.
 data Listed { rate: Rate, line: Int }
 
-pub type Rates { crew: Spellings, classes: Spellings, by_scope: Map<Scope, Listed> }
+pub type Rates {
+  crew: Spellings,
+  pub readonly aliases: Aliases,
+  classes: Spellings,
+  by_scope: Map<Scope, Listed>,
+}
 
 // A shearer and a class as the rates first spell them, and the rate that applies.
 pub data Terms { account: Account, rate: Rate }
@@ -19,29 +24,38 @@ fn scope_of(shearer: Text?, class: Str) -> Scope {
   Scope { shearer: shearer.map(name => names.key(name)), class: names.key(class) }
 }
 
-pub fn Rates.is_in_crew(self, shearer: Str) -> Bool { @crew.find(shearer) is not none }
+pub fn Rates.is_in_crew(self, shearer: Str) -> Bool {
+  @crew.find(@aliases.shearer_key(shearer)) is not none
+}
 
-// Returns none if the shearer isn't in the crew, or has no rate for the class.
+// The shearer may go by any of their names. Returns none if they aren't in the crew, or have no
+// rate for the class.
 pub fn Rates.terms(self, account: Account) -> Terms? {
   claim if result is some(found) {
-    is_same_name(found.account.shearer, account.shearer)
+    @is_same_shearer(found.account.shearer, account.shearer)
       and is_same_name(found.account.class, account.class)
   }
 
-  shearer = try @crew.find(account.shearer)
-  class = try @classes.find(account.class)
-  own = @by_scope.get(scope_of(account.shearer, account.class))
-  listed = try (own else @by_scope.get(scope_of(none, account.class)))
+  shearer_key = @aliases.shearer_key(account.shearer)
+  class_key = names.key(account.class)
+  shearer = try @crew.find(shearer_key)
+  class = try @classes.find(class_key)
+  own = @by_scope.get(Scope { shearer: shearer_key, class: class_key })
+  listed = try (own else @by_scope.get(Scope { shearer: none, class: class_key }))
   Terms { account: Account { shearer, class }, rate: listed.rate }
 }
 
 spec fn is_same_name(one: Text, other: Text) -> Bool { names.key(one) == names.key(other) }
 
+spec fn Rates.is_same_shearer(self, one: Text, other: Text) -> Bool {
+  @aliases.shearer_key(one) == @aliases.shearer_key(other)
+}
+
 // Totals share their terms, and so a row of pay, just if they have the same shearer and class.
 pub proof fn terms_follow_names(agreed: Rates, one: Account, other: Account) {
   require agreed.terms(one) is not none
   claim (agreed.terms(one) == agreed.terms(other))
-    == (is_same_name(one.shearer, other.shearer) and is_same_name(one.class, other.class))
+    == (agreed.is_same_shearer(one.shearer, other.shearer) and is_same_name(one.class, other.class))
   claim if agreed.terms(one)?.account == agreed.terms(other)?.account {
     agreed.terms(one) == agreed.terms(other)
   }
@@ -148,7 +162,7 @@ fn collect(lines: [RateLine]) -> (Rates, List<Mistake>) {
   }
 
   var crew = Spellings(), classes = Spellings(), by_scope = Map<Scope, Listed>()
-  var mistakes = List<Mistake>()
+  var aliases = Aliases {}, mistakes = List<Mistake>()
   for index, line in lines {
     invariant every key: Text {
       crew.has_key(key) == any earlier in lines[..index] { lists(earlier, key) }
@@ -168,7 +182,11 @@ fn collect(lines: [RateLine]) -> (Rates, List<Mistake>) {
       }
     }
 
-    if line.shearer is some(name) { _ = crew.first(name) }
+    if line.shearer is some(name) {
+      _ = crew.first(name)
+      if line.alias is some(alias) { aliases.owners[names.key(alias)] = names.key(name) }
+    }
+
     price = line.price else continue
     _ = classes.first(price.class)
 
@@ -181,7 +199,7 @@ fn collect(lines: [RateLine]) -> (Rates, List<Mistake>) {
     }
   }
 
-  (Rates { crew, classes, by_scope }, mistakes)
+  (Rates { crew, aliases, classes, by_scope }, mistakes)
 }
 
 fn second_rate_reason(shearer: Text?, class: Str, first_line: Int) -> Text {

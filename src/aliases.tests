@@ -1,0 +1,193 @@
+// Runs the real `tally --pay` on jobs where a shearer goes by another name.
+import server/scenarios { CommandResult, write_file }
+import ./job { pay, refusal, with_job }
+
+const ana_rates = "class ewes: 200\nshearer Ana, also Annie\nshearer Ben\n"
+
+fn expect_pay(rates: Str, sheet: Str, expected: CommandResult) {
+  with_job(() => {
+    write_file("rates.txt", rates)
+    expect pay("", sheet) == expected
+  })
+}
+
+test "sheep under another name go in the shearer's row, which is rounded once" with scenarios {
+  stdout = """
+    Shearer  Class  Head    Rate     Pay
+    Ana      ewes     98  245.50  240.59
+    Ana      all:     98          240.59
+    all:     ewes     98          240.59
+    all:     all:     98          240.59
+
+    """
+  with_job(() => {
+    write_file("rates.txt", "class ewes: 245.50\nshearer Ana, also Annie\n")
+    write_file("mon.txt", "run 1\nstand 1: reads 0, shearer Ana, class ewes\nstand 1: reads 67\n")
+    write_file("tue.txt", "run 1\nstand 1: reads 0, shearer Annie, class ewes\nstand 1: reads 31\n")
+    expect pay("mon.txt tue.txt") == CommandResult { stdout }
+  })
+}
+
+test "one sheet may use several names, each paid at the shearer's own rates" with scenarios {
+  rates = """
+    SHEARER Ben ,  ALSO  Big Ben  # on Mondays
+    class ewes: 245.50
+    class lambs: 210
+    shearer ben, class ewes: 260
+    shearer BEN, also O'B
+    shearer Ben, also big ben
+    shearer Ana
+
+    """
+  sheet = """
+    run 1
+    stand 1: reads 0, shearer big BEN, class ewes
+    stand 1: reads 40, shearer Ana
+    stand 1: reads 50
+    run 2
+    stand 1: reads 50, shearer O’B
+    stand 1: reads 75, class lambs
+    stand 1: reads 105
+
+    """
+  stdout = """
+    Shearer  Class  Head    Rate     Pay
+    Ana      ewes     10  245.50   24.55
+    Ana      all:     10           24.55
+    Ben      ewes     65  260.00  169.00
+    Ben      lambs    30  210.00   63.00
+    Ben      all:     95          232.00
+    all:     ewes     75          193.55
+    all:     lambs    30           63.00
+    all:     all:    105          256.55
+
+    """
+  expect_pay(rates, sheet, CommandResult { stdout })
+}
+
+test "a total that's withheld under another name withholds the shearer's row" with scenarios {
+  tuesday = """
+    run 1
+    stand 1: reads 60, shearer Annie, class ewes
+    stand 2: reads 0, shearer Ben, class ewes
+    stand 1: reads 16
+    stand 2: reads 45
+
+    """
+  stdout = """
+    Shearer  Class      Head    Rate       Pay
+    Ana      ewes   withheld  200.00  withheld  see tue.txt
+    Ana      all:   withheld          withheld
+    Ben      ewes         45  200.00     90.00
+    Ben      all:         45             90.00
+    all:     ewes   withheld          withheld
+    all:     all:   withheld          withheld
+
+    """
+  stderr = """
+    tue.txt: line 4: stand 1 drops from 60 (line 2) to 16 with no reset noted; withheld: Annie (ewes)
+
+    """
+  with_job(() => {
+    write_file("rates.txt", ana_rates)
+    write_file("mon.txt", "run 1\nstand 1: reads 0, shearer Ana, class ewes\nstand 1: reads 50\n")
+    write_file("tue.txt", tuesday)
+    expect pay("mon.txt tue.txt") == CommandResult { exit_code: 1, stdout, stderr }
+  })
+}
+
+test "a class is never renamed, and a name may have the word also" with scenarios {
+  rates = """
+    class Merino: 300
+    shearer Cy, also Merino
+    shearer Di Also, also Also Ran
+    shearer Ana, also Annie
+
+    """
+  sheet = """
+    run 1
+    stand 1: reads 0, shearer Merino, class merino
+    stand 2: reads 0, shearer also ran, class merino
+    stand 1: reads 20
+    stand 2: reads 9
+
+    """
+  stdout = """
+    Shearer  Class   Head    Rate    Pay
+    Cy       Merino    20  300.00  60.00
+    Cy       all:      20          60.00
+    Di Also  Merino     9  300.00  27.00
+    Di Also  all:       9          27.00
+    all:     Merino    29          87.00
+    all:     all:      29          87.00
+
+    """
+  expect_pay(rates, sheet, CommandResult { stdout })
+}
+
+test "a name that's neither in the crew nor given by also refuses the job" with scenarios {
+  sheet = "run 1\nstand 1: reads 0, shearer Anna, class ewes\nstand 1: reads 50\n"
+  message = "-: line 2: Anna holds a stand but isn't in the crew"
+  expect_pay(ana_rates, sheet, refusal("sheets", [message]))
+}
+
+test "a shearer can't be left on two stands under two names" with scenarios {
+  sheet = """
+    stand 1: reads 0, shearer Ana, class ewes
+    stand 2: reads 0, shearer Annie, class ewes
+    run 1
+    stand 1: reads 50
+    stand 2: reads 40
+
+    """
+  message = "-: line 2: Ana takes stand 2 but is left on stand 1 too: the next line about either "
+    + "stand must hand over or vacate stand 1 before the next run starts"
+  expect_pay(ana_rates, sheet, refusal("sheets", [message]))
+}
+
+test "a change of name isn't a handover, so it needs no reading on its line or after it"
+    with scenarios {
+  sheet = """
+    stand 1: reads 0, shearer Ana, class ewes
+    stand 1: shearer Annie
+    stand 1: reads 50, shearer Ana
+
+    """
+  stdout = """
+    Shearer  Class  Head    Rate     Pay
+    Ana      ewes     50  200.00  100.00
+    Ana      all:     50          100.00
+    all:     ewes     50          100.00
+    all:     all:     50          100.00
+
+    """
+  expect_pay(ana_rates, sheet, CommandResult { stdout })
+}
+
+test "a sheet that withholds a row under two names is named once" with scenarios {
+  sheet = """
+    stand 1: reads 0, shearer Annie, class ewes
+    stand 1: vacant
+    stand 2: reads 0, shearer Ana, class ewes
+
+    """
+  stdout = """
+    Shearer  Class      Head    Rate       Pay
+    Ana      ewes   withheld  200.00  withheld  see -
+    Ana      all:   withheld          withheld
+    all:     ewes   withheld          withheld
+    all:     all:   withheld          withheld
+
+    """
+  stderr = """
+    -: line 2: stand 1 changes hands with no reading on this line; withheld: Annie (ewes)
+    -: line 3: stand 2 is held but has no reading after this line; withheld: Annie (ewes)
+
+    """
+  expect_pay(ana_rates, sheet, CommandResult { exit_code: 1, stdout, stderr })
+}
+
+test "a missing rate is reported once, whichever names the shearer goes by" with scenarios {
+  sheet = "stand 1: reads 0, shearer Annie, class rams\nstand 1: reads 4, shearer Ana\n"
+  expect_pay(ana_rates, sheet, refusal("sheets", ["-: line 1: Annie has no rate for rams"]))
+}
