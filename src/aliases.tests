@@ -191,3 +191,24 @@ test "a missing rate is reported once, whichever names the shearer goes by" with
   sheet = "stand 1: reads 0, shearer Annie, class rams\nstand 1: reads 4, shearer Ana\n"
   expect_pay(ana_rates, sheet, refusal("sheets", ["-: line 1: Annie has no rate for rams"]))
 }
+
+test "a name that's taken, or two on one line, refuses the job" with scenarios {
+  (lines, message) = each(
+    (
+      "shearer Ana, also Annie\nshearer Annie, class ewes: 250",
+      "line 2: Annie is in the crew, so can't be another name for Ana",
+    ),
+    (
+      "shearer Ana, also Blue\nshearer Ben, also BLUE",
+      "line 3: BLUE is already another name for Ana, on line 2",
+    ),
+    ("shearer Ana, also Annie, also Nan", "line 2: expected a line like"),
+  )
+  with_job(() => {
+    write_file("rates.txt", "class ewes: 200\n{lines}\n")
+    write_file("mon.txt", "run 1\nstand 1: reads 0, shearer Ana, class ewes\nstand 1: reads 50\n")
+    ran = pay("mon.txt")
+    expect (ran.exit_code, ran.stdout, ran.stderr.lines().size) == (2, "", 2)
+    expect ran.stderr.starts_with("rates.txt: {message}")
+  })
+}

@@ -10,6 +10,9 @@ data Scope { shearer: Text?, class: Text }
 // A rate, and the line that gives it.
 data Listed { rate: Rate, line: Int }
 
+// The shearer that a line gives another name to, as it spells them.
+data Owner { shearer: Text, line: Int }
+
 pub type Rates {
   crew: Spellings,
   pub readonly aliases: Aliases,
@@ -90,7 +93,8 @@ spec fn is_due(lines: [RateLine], shearer: Text, class: Text, rate: Rate) -> Boo
     and (any line in lines { scope_on(line) == scope and line.price?.rate == rate })
 }
 
-// Fails with every line that can't be understood, or that gives a second rate.
+// Fails with every line that can't be understood, or that gives a second rate or a name that's
+// taken.
 pub fn parse(bytes: [u8]) -> Rates {
   claim before collect(lines) { last parse_lines returned (parsed, _) and lines == parsed }
   claim if succeeds {
@@ -162,7 +166,7 @@ fn collect(lines: [RateLine]) -> (Rates, List<Mistake>) {
   }
 
   var crew = Spellings(), classes = Spellings(), by_scope = Map<Scope, Listed>()
-  var aliases = Aliases {}, mistakes = List<Mistake>()
+  var mistakes = List<Mistake>()
   for index, line in lines {
     invariant every key: Text {
       crew.has_key(key) == any earlier in lines[..index] { lists(earlier, key) }
@@ -182,11 +186,7 @@ fn collect(lines: [RateLine]) -> (Rates, List<Mistake>) {
       }
     }
 
-    if line.shearer is some(name) {
-      _ = crew.first(name)
-      if line.alias is some(alias) { aliases.owners[names.key(alias)] = names.key(name) }
-    }
-
+    if line.shearer is some(name) { _ = crew.first(name) }
     price = line.price else continue
     _ = classes.first(price.class)
 
@@ -199,7 +199,34 @@ fn collect(lines: [RateLine]) -> (Rates, List<Mistake>) {
     }
   }
 
-  (Rates { crew, aliases, classes, by_scope }, mistakes)
+  (aliases, taken) = collect_aliases(lines, crew)
+  (Rates { crew, aliases, classes, by_scope }, mistakes + taken)
+}
+
+// This needs the whole crew, since a later line may list somebody by a name that's given here.
+fn collect_aliases(lines: [RateLine], crew: Spellings) -> (Aliases, List<Mistake>) {
+  var aliases = Aliases {}, given_to = Map<Text, List<Owner>>(), mistakes = List<Mistake>()
+  for index, line in lines {
+    (some(shearer), some(alias)) = (line.shearer, line.alias) else continue
+    shearer_key = names.key(shearer)
+    alias_key = names.key(alias)
+    edit owners = given_to.get_or_insert(alias_key, [])
+    if crew.find(alias_key) is not none {
+      reason = "{alias} is in the crew, so can't be another name for {shearer}"
+      mistakes.push(Mistake { line: index + 1, reason })
+    } else if owners.first_where(owner => names.key(owner.shearer) != shearer_key) is some(rival) {
+      reason = "{alias} is already another name for {rival.shearer}, on line {rival.line}"
+      mistakes.push(Mistake { line: index + 1, reason })
+    }
+
+    // Repeats aren't kept, so the search above never goes past the second owner.
+    if aliases.owners.get(alias_key) != shearer_key {
+      owners.push(Owner { shearer, line: index + 1 })
+      aliases.owners[alias_key] = shearer_key
+    }
+  }
+
+  (aliases, mistakes)
 }
 
 fn second_rate_reason(shearer: Text?, class: Str, first_line: Int) -> Text {

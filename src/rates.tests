@@ -57,4 +57,46 @@ test "each second rate is reported, even an equal one, along with each unreadabl
   ]
 }
 
+test "another name can't be in the crew, by any line" {
+  also = "shearer Ana, also ANNIE"
+  listing = each("shearer Annie", "shearer annie, class ewes: 250", "shearer Annie, also Nan")
+  reason = "ANNIE is in the crew, so can't be another name for Ana"
+  expect mistakes_in([also, listing]) == ["1: {reason}"]
+  expect mistakes_in([listing, also, also]) == ["2: {reason}", "3: {reason}"]
+  expect mistakes_in(["shearer O'B, also o’b"])
+    == ["1: o’b is in the crew, so can't be another name for O'B"]
+}
+
+test "each line that gives a name after somebody else was given it is reported" {
+  lines = [
+    "shearer Ana, also Blue",
+    "shearer ANA, also blue",
+    "shearer Ben, also BLUE",
+    "shearer Ben, also Blue",
+    "shearer Ana, also Blue",
+  ]
+  expect mistakes_in(lines) == [
+    "3: BLUE is already another name for Ana, on line 1",
+    "4: Blue is already another name for Ana, on line 1",
+    "5: Blue is already another name for Ben, on line 3",
+  ]
+}
+
+test "a name that's taken gets one message, in order with the other mistakes" {
+  lines = [
+    "shearer Ana, also Cy",
+    "class ewes",
+    "shearer Cy, class ewes: 1",
+    "shearer Ben, also Cy",
+    "shearer Cy, class ewes: 2",
+  ]
+  expect mistakes_in(lines) == [
+    "1: Cy is in the crew, so can't be another name for Ana",
+    `2: expected a line like "class ewes: 245.50", "shearer Ana", "shearer Ana, also Annie" or `
+      + `"shearer Ben, class ewes: 260"`,
+    "4: Cy is in the crew, so can't be another name for Ben",
+    "5: Cy (ewes) already has a rate, on line 3",
+  ]
+}
+
 test "empty rates are sound, and have no crew" { expect not parse("").is_in_crew("Ana") }
