@@ -212,3 +212,36 @@ test "a name that's taken, or two on one line, refuses the job" with scenarios {
     expect ran.stderr.starts_with("rates.txt: {message}")
   })
 }
+
+type Name = ana | annie | nan | ben | blue
+type Stand = Int where 1 <= it <= 2
+type Reading = rising | dropped | missing
+type Line = run | record(Stand, Reading, Name?)
+
+fn line_text(line: Line, at: Int) -> Text {
+  :record(stand, reading, holder) = line else return "run {at}"
+  figure: Text = match reading {
+    :rising => "reads {at}, "
+    :dropped => "reads 0, "
+    :missing => ""
+  }
+
+  change: Text = if holder is some(name) { "shearer {name}" } else { "vacant" }
+  "stand {stand}: {figure}class ewes, {change}"
+}
+
+test "any sheet is paid, withheld or refused as if it had been altered to the crew's names" (
+  drawn: List<Line>,
+) with scenarios {
+  with_job(() => {
+    write_file("rates.txt", "{ana_rates}shearer Ana, also Nan\nshearer Ben, also Blue")
+    var sheet = ""
+    for at, line in drawn.first_items(10) {
+      sheet.add("{line_text(line, at)}\n")
+      ran = pay("", sheet)
+      altered = pay("", sheet.replace("annie", "ana").replace("nan", "ana").replace("blue", "ben"))
+      expect (ran.exit_code, ran.stdout) == (altered.exit_code, altered.stdout)
+      expect ran.stderr.lines().size == altered.stderr.lines().size
+    }
+  })
+}

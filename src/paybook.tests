@@ -7,6 +7,7 @@ import ./printout
 
 type Shearer = ana | ben | cy
 type Class = ewes | lambs | rams
+type Alias = annie | blue | rams  // One is also the name of a class.
 type Weekday = mon | tue | wed
 type Cents = Int where 0 <= it <= 9_999_999
 type Heads = Int where it >= 0
@@ -16,7 +17,12 @@ type Luck = Int where 0 <= it <= 5
 data Stint { day: Weekday, shearer: Shearer, class: Class, heads: Heads, luck: Luck }
 type Stints = List<Stint> where it.size <= 16
 
-data Book { stints: Stints, class_rates: [Cents; 3], own_rates: Map<(Shearer, Class), Cents> }
+data Book {
+  stints: Stints,
+  class_rates: [Cents; 3],
+  own_rates: Map<(Shearer, Class), Cents>,
+  aliases: Map<Alias, Shearer>,
+}
 
 fn Stint.is_unread(self) -> Bool { @luck == 3 }
 
@@ -25,8 +31,21 @@ fn decimal(cents: Integer) -> Text {
   "{digits[..digits.size - 2]}.{digits[digits.size - 2..]}"
 }
 
+fn Book.names_of(self, shearer: Shearer) -> List<Text> {
+  var names: List<Text> = ["{shearer}"]
+  for alias, owner in @aliases {
+    if owner == shearer { names.push("{alias}") }
+  }
+
+  names
+}
+
 fn Book.rates_text(self) -> Text {
-  var lines = Shearer.all.map(shearer => "shearer {shearer}")
+  var lines = @aliases.map((alias, shearer) => "shearer {shearer}, also {alias}")
+  for shearer in Shearer.all {
+    if @names_of(shearer).size == 1 or Sim.below(2) == 0 { lines.push("shearer {shearer}") }
+  }
+
   for class in Class.all {
     lines.push("class {class}: {decimal(Integer.from_int(@class_rates[Int(class)]))}")
   }
@@ -42,7 +61,8 @@ fn Book.rates_text(self) -> Text {
 fn Book.sheet_text(self, day: Weekday) -> Text {
   var text = "# {day}\n"
   for stint in @stints.filter(each => each.day == day) {
-    opening = "stand 1: reset, shearer {stint.shearer}, class {stint.class}\n"
+    name = sim.one_of(@names_of(stint.shearer))
+    opening = "stand 1: reset, shearer {name}, class {stint.class}\n"
     text.add(if Sim.below(2) == 0 { opening } else { opening.upper_ascii() })
     text.add("stand 1: ")
     if not stint.is_unread() { text.add("reads {stint.heads}, ") }
