@@ -32,6 +32,23 @@ code=0
 [ ! -s out ]
 [ "$(grep -c "^crowd: line .* isn't in the crew" err)" = 50000 ]
 
+# They're all other names for Ana. Her one row is rounded once.
+awk 'BEGIN {
+  print "class ewes: 0.25"
+  for (i = 0; i < 50000; i++) print "shearer Ana, also S" i
+}' > names
+sed 's/class C.*/class ewes/' crowd | "$PROGRAM" --pay names > out
+[ "$(grep -c '' out)" = 5 ]
+[ "$(sed -n 2p out | tr -s ' ')" = 'Ana ewes 50000 0.25 125.00' ]
+
+# A name is given to Ana 50,000 times, and then to Ben as often.
+awk 'BEGIN { for (i = 0; i < 100000; i++) print "shearer " (i < 50000 ? "Ana" : "Ben") ", also Blue" }' > rivals
+code=0
+"$PROGRAM" --pay rivals day0 > out 2> err || code=$?
+[ "$code" = 2 ]
+[ ! -s out ]
+[ "$(grep -c '^rivals: line .* another name for Ana, on line 1$' err)" = 50000 ]
+
 if [ -w /dev/full ]; then
   code=0
   "$PROGRAM" --pay rates day0 > /dev/full 2> err || code=$?
