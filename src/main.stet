@@ -51,8 +51,11 @@ fn main() -> u8 {
 }
 
 fn print_totals(file: cli.FileOrDash?) -> u8 {
-  // What's settled is the sheet that was read, whole.
-  claim before sheet.parse(parsed) { last io.Reader.read_all returned bytes and parsed == bytes }
+  // What's settled is the sheet that was read, whole, with nobody renamed.
+  claim before sheet.parse(parsed, aliases) {
+    last io.Reader.read_all returned bytes and parsed == bytes and aliases.owners.is_empty()
+  }
+
   claim before tally.settle(written) { last sheet.parse returned parsed and written == parsed }
 
   // The only table that's written is that of the settled totals, so a refused sheet has none.
@@ -196,6 +199,10 @@ fn read_day(file: cli.FileOrDash?, agreed: Rates, edit seen: Seen) -> Day? {
 
 // Reports the sheet's problems, or else reports its mistakes and returns none.
 fn settle_day(name: Str, bytes: [u8], agreed: Rates) -> Day? {
+  // The sheet is settled with each shearer's names taken as one, as the rates give them.
+  claim before sheet.parse(parsed, aliases) { parsed == bytes and aliases == agreed.aliases }
+  claim before day.settle(_, written, _) { last sheet.parse returned parsed and written == parsed }
+
   // The boss is told of every problem, with its sheet's name.
   claim if result is some(settled) {
     every problem in settled.problems { print_about(name, report.problem_message(problem)) called }

@@ -35,7 +35,7 @@ pub fn Rates.is_in_crew(self, shearer: Str) -> Bool {
 // rate for the class.
 pub fn Rates.terms(self, account: Account) -> Terms? {
   claim if result is some(found) {
-    @is_same_shearer(found.account.shearer, account.shearer)
+    names.key(found.account.shearer) == @aliases.shearer_key(account.shearer)
       and is_same_name(found.account.class, account.class)
   }
 
@@ -67,6 +67,29 @@ pub proof fn terms_follow_names(agreed: Rates, one: Account, other: Account) {
 // The line puts the shearer who has this key in the crew.
 spec fn lists(line: RateLine, key: Text) -> Bool {
   line.shearer is some(name) and names.key(name) == key
+}
+
+// The key of the other name that the line gives to its shearer.
+spec fn alias_on(line: RateLine) -> Text? {
+  if line.shearer is not none and line.alias is some(alias) { names.key(alias) } else { none }
+}
+
+// The name is that of this shearer in the crew, or a line gives it to them. Both are keys.
+spec fn stands_for(lines: [RateLine], name: Text, shearer: Text) -> Bool {
+  any line in lines {
+    lists(line, shearer) and (name == shearer or alias_on(line) == name)
+  }
+}
+
+// The line's other name is in the crew, or was given to a different shearer on an earlier line.
+spec fn gives_taken_name(lines: [RateLine], at: Int) -> Bool {
+  if not (0 <= at < lines.size) { return false }
+  shearer = lines[at].shearer else return false
+  alias = alias_on(lines[at]) else return false
+  (any line in lines { lists(line, alias) })
+    or (any line in lines[..at] {
+      alias_on(line) == alias and not lists(line, names.key(shearer))
+    })
 }
 
 // What the line gives a rate for.
@@ -143,24 +166,57 @@ fn parse_lines(texts: [[u8]]) -> (List<RateLine>, List<Mistake>) {
 }
 
 fn collect(lines: [RateLine]) -> (Rates, List<Mistake>) {
-  // The mistakes point to each second rate, and to nothing else.
-  claim every mistake in result.1 { is_second_rate(lines, mistake.line - 1) }
+  // The mistakes point to each second rate and each name that's taken, and to nothing else.
+  claim every mistake in result.1 {
+    is_second_rate(lines, mistake.line - 1) or gives_taken_name(lines, mistake.line - 1)
+  }
+
   claim every at in 0..lines.size {
-    if is_second_rate(lines, at) {
+    if is_second_rate(lines, at) or gives_taken_name(lines, at) {
       any mistake in result.1 { mistake.line == at + 1 }
     }
   }
 
   claim every name: Text {
-    result.0.is_in_crew(name) == any line in lines { lists(line, names.key(name)) }
+    result.0.is_in_crew(name) == any line in lines {
+      lists(line, names.key(name)) or alias_on(line) == names.key(name)
+    }
+  }
+
+  // With no mistakes, a name is taken for the shearer that it stands for, so there's one at most.
+  claim if result.1.is_empty() {
+    every name: Text {
+      every shearer: Text {
+        stands_for(lines, names.key(name), shearer)
+          == (result.0.is_in_crew(name) and result.0.aliases.shearer_key(name) == shearer)
+      }
+    }
+  }
+
+  // The sheep shorn under a name are never paid to anybody else.
+  claim if result.1.is_empty() {
+    every account: Account {
+      if result.0.terms(account) is some(paid) {
+        stands_for(lines, names.key(account.shearer), names.key(paid.account.shearer))
+      }
+    }
+  }
+
+  // Rates with no `also` line rename nobody.
+  claim if lines.all(line => line.alias is none) {
+    every name: Text { result.0.aliases.shearer_key(name) == names.key(name) }
   }
 
   // With no mistakes, everybody gets the rate that they're due, and no terms where none is due.
   claim if result.1.is_empty() {
     every account: Account {
       every rate: Rate {
-        (result.0.terms(account)?.rate == rate)
-          == is_due(lines, names.key(account.shearer), names.key(account.class), rate)
+        (result.0.terms(account)?.rate == rate) == is_due(
+          lines,
+          result.0.aliases.shearer_key(account.shearer),
+          names.key(account.class),
+          rate,
+        )
       }
     }
   }
@@ -186,6 +242,13 @@ fn collect(lines: [RateLine]) -> (Rates, List<Mistake>) {
       }
     }
 
+    invariant every mistake in mistakes { is_second_rate(lines, mistake.line - 1) }
+    invariant every at in 0..index {
+      if is_second_rate(lines, at) {
+        any mistake in mistakes { mistake.line == at + 1 }
+      }
+    }
+
     if line.shearer is some(name) { _ = crew.first(name) }
     price = line.price else continue
     _ = classes.first(price.class)
@@ -200,13 +263,93 @@ fn collect(lines: [RateLine]) -> (Rates, List<Mistake>) {
   }
 
   (aliases, taken) = collect_aliases(lines, crew)
+  prove every name: Text {
+    every shearer: Text {
+      if taken.is_empty() and stands_for(lines, name, shearer) {
+        (aliases.owners.get(name) else name) == shearer
+      }
+    }
+  } by {
+    name_leads_to_its_shearer(lines, aliases, name, shearer)
+  }
+
   (Rates { crew, aliases, classes, by_scope }, mistakes + taken)
+}
+
+// Each other name on these lines leads to a shearer that one of them gives it to, and no more do.
+spec fn are_given_by(aliases: Aliases, lines: [RateLine]) -> Bool {
+  every alias: Text {
+    match aliases.owners.get(alias) {
+      some(shearer) => any line in lines { alias_on(line) == alias and lists(line, shearer) }
+      none => every line in lines { alias_on(line) != alias }
+    }
+  }
+}
+
+proof fn name_leads_to_its_shearer(lines: [RateLine], aliases: Aliases, name: Text, shearer: Text) {
+  require every at in 0..lines.size { not gives_taken_name(lines, at) }
+  require are_given_by(aliases, lines) and stands_for(lines, name, shearer)
+  claim (aliases.owners.get(name) else name) == shearer
+
+  prove every at, line in lines {
+    if alias_on(line) == name { not gives_taken_name(lines, at) and name != shearer }
+  }
+
+  // Of two lines that gave the name to different shearers, the later would be a mistake.
+  prove every later in 0..lines.size {
+    every earlier in 0..later {
+      if alias_on(lines[earlier]) == name and alias_on(lines[later]) == name {
+        not gives_taken_name(lines, later)
+          and lists(lines[earlier], shearer) == lists(lines[later], shearer)
+      }
+    }
+  }
+
+  prove every line in lines {
+    if alias_on(line) == name { lists(line, shearer) }
+  }
 }
 
 // This needs the whole crew, since a later line may list somebody by a name that's given here.
 fn collect_aliases(lines: [RateLine], crew: Spellings) -> (Aliases, List<Mistake>) {
+  proved require every key: Text {
+    crew.has_key(key) == any line in lines { lists(line, key) }
+  }
+
+  claim every mistake in result.1 { gives_taken_name(lines, mistake.line - 1) }
+  claim every at in 0..lines.size {
+    if gives_taken_name(lines, at) {
+      any mistake in result.1 { mistake.line == at + 1 }
+    }
+  }
+
+  claim are_given_by(result.0, lines)
+
   var aliases = Aliases {}, given_to = Map<Text, List<Owner>>(), mistakes = List<Mistake>()
   for index, line in lines {
+    invariant are_given_by(aliases, lines[..index])
+    invariant every key, kept in given_to {
+      every owner in kept {
+        1 <= owner.line <= index
+          and alias_on(lines[owner.line - 1]) == key
+          and lines[owner.line - 1].shearer == owner.shearer
+      }
+    }
+
+    invariant every earlier in lines[..index] {
+      if alias_on(earlier) is some(key) {
+        given_to.get(key) is some(kept)
+          and any owner in kept { lists(earlier, names.key(owner.shearer)) }
+      }
+    }
+
+    invariant every mistake in mistakes { gives_taken_name(lines, mistake.line - 1) }
+    invariant every at in 0..index {
+      if gives_taken_name(lines, at) {
+        any mistake in mistakes { mistake.line == at + 1 }
+      }
+    }
+
     (some(shearer), some(alias)) = (line.shearer, line.alias) else continue
     shearer_key = names.key(shearer)
     alias_key = names.key(alias)
