@@ -291,10 +291,6 @@ proof fn name_leads_to_its_shearer(lines: [RateLine], aliases: Aliases, name: Te
   require are_given_by(aliases, lines) and stands_for(lines, name, shearer)
   claim (aliases.owners.get(name) else name) == shearer
 
-  prove every at, line in lines {
-    if alias_on(line) == name { not gives_taken_name(lines, at) and name != shearer }
-  }
-
   // Of two lines that gave the name to different shearers, the later would be a mistake.
   prove every later in 0..lines.size {
     every earlier in 0..later {
@@ -303,10 +299,6 @@ proof fn name_leads_to_its_shearer(lines: [RateLine], aliases: Aliases, name: Te
           and lists(lines[earlier], shearer) == lists(lines[later], shearer)
       }
     }
-  }
-
-  prove every line in lines {
-    if alias_on(line) == name { lists(line, shearer) }
   }
 }
 
