@@ -70,29 +70,40 @@ line, and the totals that it doesn't affect are still printed.
 
 # The rates
 
-`tally --pay` reads the crew and their rates from a file with three kinds of line, in any order.
+`tally --pay` reads the crew and their rates from a file with four kinds of line, in any order.
 
 | Line | Says that |
 |-|-|
 | `class ewes: 245.50` | Ewes are paid at 245.50 **per hundred head**. |
 | `shearer Ana` | Ana is in the crew. A shearer may be listed twice. |
 | `shearer Ben, class ewes: 260` | Ben is in the crew, and has his own rate for ewes, which wins over any class rate. |
+| `shearer Ana, also Annie` | Ana is in the crew, and Annie is the same person. |
 
-    line  = [ "shearer" NAME | [ "shearer" NAME "," ] price ] [ "#" comment ]
+    line  = [ "shearer" NAME [ "," "also" NAME ] | [ "shearer" NAME "," ] price ] [ "#" comment ]
     price = "class" NAME ":" RATE
 
 - A RATE is digits, perhaps with a point and one or two more, from 0 to 99999.99.
 - Names, comments, blank lines, capitals, spaces and allowed characters are as on a sheet.
+- A line with `also` gives one other name, and no rate. A shearer may have several such lines, and a
+  line may be repeated. The word `also` is allowed within a name, so `shearer Ana also Annie`, with no
+  comma, lists one shearer with a long name.
 - Any other line is a mistake. So is a second rate for the same class, or for the same shearer and
   class, even an equal one.
+- A line with `also` is a mistake if its other name is itself in the crew, by that line or any other,
+  or was given to a different shearer on an earlier line.
 
 # A job
 
 Each of a job's sheets is read alone, so no counter, shearer or class carries over to the next. Names
-match across the sheets and the rates as they do within a sheet. These refuse the whole job:
+match across the sheets and the rates as they do within a sheet.
+
+All of a shearer's names are one person, and a sheet may use several. So `shearer Annie` on Ana's stand
+isn't a handover, and on another stand it's Ana's move. A class is never renamed.
+
+These refuse the whole job:
 
 - A file can't be read, a sheet is refused, or the rates have a mistake.
-- A shearer holds a stand but isn't in the crew, or holds it under a class that they have no rate
-  for, even if the total is 0 or withheld. Each such shearer, or shearer and class, is reported at
-  the sheet's first line where it happens.
+- A shearer holds a stand under a name that's neither in the crew nor given by `also`, or under a
+  class that they have no rate for, even if the total is 0 or withheld. Each such shearer, or shearer
+  and class, is reported at the sheet's first line where it happens.
 - Two sheets have the same name or the same bytes, since a day would be paid twice.

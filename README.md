@@ -71,6 +71,10 @@ called `-`.
 
 - There's a row for each shearer and class that has one on any sheet, with names as RATES first
   spells them. Head is the sum over the sheets.
+- A line like `shearer Ana, also Annie` in RATES gives a shearer another name. Sheep shorn under it
+  go in Ana's rows, at her rates, and the table shows only `Ana`. She's one person when a sheet is
+  checked too, so she can't be left on one stand as Ana and another as Annie. Without `--pay`, they're
+  two shearers.
 - Pay is Head × Rate ÷ 100, worked out exactly and rounded once to the cent, with half a cent going
   up. The sums, for each shearer, each class and the whole job, add their rows' rounded Pay.
 - If any sheet withholds a total, its row has `withheld` for Head and Pay, and ends with those
@@ -95,7 +99,8 @@ also which spellings are one name (`key` in src/names.stet).
 - A sheet is refused if any line can't be understood, and the refusal lists just those lines.
   Otherwise every record is kept, in order, with its line's number, stand, figures, shearer and
   class, and no other line becomes one.
-- Each shearer and each class is left with one spelling.
+- Each shearer and each class is left with one spelling. With `--pay`, that's one for all of the names
+  that the rates give a shearer, so what follows holds of the person, under any of them.
 - A record is marked as opening a run just if it's the first after a `run` line.
 
 **From records to totals** (`settle` in src/tally.stet, unless another file is named).
@@ -139,6 +144,9 @@ spellings are one name.
 - Rates that are accepted have no line that can't be understood, and no second rate. They give a
   shearer in the crew their own rate for a class, or else the class's, and give no other
   (src/rates.stet).
+- A line with `also` is a mistake just if its other name is in the crew, or was given to a different
+  shearer earlier. In rates that are accepted, a name stands for one shearer at most, and a total under
+  it goes to that shearer alone, at their rate. Rates with no such line rename nobody.
 - A sheet that would be accepted alone passes the check against the rates just if everybody who holds
   a stand is in the crew and has a rate. Each of its totals is then passed on once, with that rate
   (src/day.stet).
@@ -159,6 +167,7 @@ spellings are one name.
   rows of both tables, including how the pay table spells names.
 - That `--pay` chooses the command, that each of a job's files is read whole and handed through the
   steps above, and that two sheets with the same name or bytes are refused.
+- That rates with no `also` line give the same table and exit code as before there were such lines.
 - That one move gets one message, and that a `run` line refuses nothing unless somebody holds two
   stands at it. src/moves.tests tries one at each place in generated sheets.
 - That the rules themselves give each shearer the sheep that they really shore.
@@ -169,6 +178,8 @@ faithful sheet, one with several slips, and one that has lost a handover's line.
 total only for the slips above that can't be noticed.
 
 src/paybook.tests runs `--pay` on generated jobs, with their sheets in any order, and compares the
-table with one that's worked out the slow way in integers of any size.
+table with one that's worked out the slow way in integers of any size, with other names and without.
+src/aliases.tests checks that a sheet with other names gets the same table and exit code as one
+that's altered to the crew's names.
 
 Arithmetic and indexes are checked at run time. It isn't proved that the command never panics.
