@@ -90,17 +90,19 @@ another comment, or other line endings, is paid as another day.
 
 ## What's proved
 
-The proofs come in stretches, and each holds for every input. src/rules.stet defines a sheet's
-terms, such as a drop or a total that's in doubt, and has to be read against FORMAT.md by eye.
+Each step below is proved by itself, for every input. They all rely on three jobs that are
+[only tested](#whats-only-tested): understanding a single line of a sheet or of the rates, deciding
+which spellings are one name, and putting the right names and figures into the printed tables and
+messages. src/rules.stet defines a sheet's terms, such as a drop or a total that's in doubt, and has
+to be read against FORMAT.md by eye.
 
-**From lines to records** (src/sheet.stet). These take the parser of a single line as given, and
-also which spellings are one name (`key` in src/names.stet).
+**From lines to records** (src/sheet.stet). A record is what one `stand` line says.
 
 - A sheet is refused if any line can't be understood, and the refusal lists just those lines.
   Otherwise every record is kept, in order, with its line's number, stand, figures, shearer and
   class, and no other line becomes one.
-- Each shearer and each class is left with one spelling. With `--pay`, that's one for all of the names
-  that the rates give a shearer, so what follows holds of the person, under any of them.
+- All the spellings of a name count as one shearer, or one class. With `--pay`, so do all the names
+  that the rates give a shearer.
 - A record is marked as opening a run just if it's the first after a `run` line.
 
 **From records to totals** (`settle` in src/tally.stet, unless another file is named).
@@ -113,10 +115,10 @@ also which spellings are one name (`key` in src/names.stet).
 - A total that's given is exactly the sum of the rises that came while that shearer held a stand
   under that class. There's a total, which may be 0 or withheld, for each class that a shearer held
   a stand under, and no other.
-- A rise after a reset counts from the figure that the counter was reset to. Take any line that has
-  a reading, add a reset to it, and move that counter's later readings to match, up to its next
-  reset. Nobody's count changes, and the sheet has a problem afterward only if it had one before
-  (src/resets.stet). Where it has a drop or a vacant rise, a reset can change what's withheld.
+- A rise after a reset counts from the figure that the counter was reset to. A reset that's recorded
+  with a reading gives everybody the same count as if the counter had kept climbing, and gives a
+  sound sheet no problem (src/resets.stet). On a sheet with a drop or a vacant rise, it can change
+  what's withheld.
 - Every drop, rise at a vacant stand, change that needs a reading and lacks one, and missing closing
   reading is reported, with its line, its stand and any figures. Nothing else is.
 - Each problem names just the totals that FORMAT.md says it withholds. For a drop or a vacant rise,
@@ -130,16 +132,15 @@ also which spellings are one name (`key` in src/names.stet).
   changing a shearer or a class. And a mend can uncover another drop, which withholds that total,
   and whose own mend can change it.
 
-**From the input to the exit code,** without `--pay` (`print_totals` in src/main.stet). These take the
-table's layout and the messages' wording as given.
+**From the input to the exit code,** without `--pay` (`print_totals` in src/main.stet).
 
 - What's settled is all that was read. Input that can't be read exits with 2.
 - Each problem's message is sent to standard error.
 - The table that's written is made from the settled totals. A refused sheet exits with 2. Any other
   exits with 3 if its table can't be written, or else with 1 if it has a problem and 0 if not.
 
-**From totals to pay.** These take the parser of a single line of the rates as given, and also which
-spellings are one name.
+**From totals to pay.** Handing a job's files through these steps, and passing on each one's totals
+or its refusal, is only tested.
 
 - Rates that are accepted have no line that can't be understood, and no second rate. They give a
   shearer in the crew their own rate for a class, or else the class's, and give no other
@@ -147,9 +148,10 @@ spellings are one name.
 - A line with `also` is a mistake just if its other name is in the crew, or was given to a different
   shearer earlier. In rates that are accepted, a name stands for one shearer at most, and a total under
   it goes to that shearer alone, at their rate. Rates with no such line rename nobody.
-- A sheet that would be accepted alone passes the check against the rates just if everybody who holds
-  a stand is in the crew and has a rate. Each of its totals is then passed on once, with that rate
-  (src/day.stet).
+- A sheet's records are accepted just if they pass the checks above, and everybody who holds a stand
+  is in the crew and has a rate. Each total is then passed on once, with that rate (src/day.stet).
+  The checks take a shearer's names as one person, so they can refuse a sheet that passes without
+  `--pay`.
 - Totals share a row just if they have the same shearer and class. A row's head count is their sum,
   and its pay is the nearest cent, with half going up. The totals' order changes neither
   (src/pay.stet).
@@ -163,8 +165,9 @@ spellings are one name.
 
 - Opening the right file, splitting it into lines, parsing each one, and which spellings are one
   name. src/lookalikes.tests tries invisible characters, and each kind of apostrophe and hyphen.
-- That a refused sheet's mistakes are printed, the wording and order of all messages, and the
-  rows of both tables, including how the pay table spells names.
+- That rates with no mistake are accepted.
+- That the mistakes in a refused sheet or in the rates are printed, the wording and order of all
+  messages, and the rows of both tables, including how names are spelled and money is written.
 - That `--pay` chooses the command, that each of a job's files is read whole and handed through the
   steps above, and that two sheets with the same name or bytes are refused.
 - That rates with no `also` line give the same table and exit code as before there were such lines.
