@@ -62,3 +62,56 @@ These two refuse a sheet, and say why:
 - NOTES.md's open question: Ana on one stand and Annie on another passes alone, and is refused with
   `--pay`. That seems right, since they're one person.
 - Nobody can have the surname Shearer, as FORMAT.md's rule for names implies.
+
+## 2027-01-07, at 24bd261
+
+I looked where the review above didn't, and found no new bug. Its two bugs are still there.
+
+### What I tried
+- About 6,000 single slips in examples/day.txt: a line doubled, lost, moved or joined to the next, a
+  wrong stand number, and a character added, lost or changed. Those that matter are listed below.
+- 3,000 random jobs with no `also` line, with `--pay` and without, against the program from before
+  that ticket (cba23df). The tables, messages and exit codes were the same, and without `--pay`, each
+  withheld row gave just the lines of the messages that named it.
+- Every character of Unicode 14 in a name, in each case, and with its accent joined or separate. The
+  only pair that splits is the Turkish one in FORMAT.md. Also UTF-16, bare CRs and random bytes.
+- A terminal, a terminal that hangs up, closed and non-blocking streams, and signals while reading or
+  writing. None gave part of a table as if it were whole. Also the arguments in the wrong order,
+  `..` through a link, and 600 sheets with only 32 open files allowed.
+- Shapes that could be slow: 100,000 totals on one figure, 100,000 problems on one total, 50,000
+  moves open at once, and a 40 MB line. The slowest took 1.1 seconds.
+
+### For the owner to decide
+These follow the rules as they're written, but each gives a wrong total. They're in addition to those
+above, with the worst first. Line numbers are those of examples/day.txt, which pays 721.18.
+
+The documents don't warn of these, and the exit code is 0:
+- **A mistyped stand number makes a line vanish.** With `stand 22` for `stand 2` on line 12, Ana's 57
+  lambs are paid as rams, and the job comes to 881.06. Nothing queries a stand that has one line and
+  is never held, though NOTES.md's rule 6 is there so that no line is lost in silence. `stand 1` on
+  that line gives 881.06 too.
+- **A reset's line that's written twice invents sheep.** With line 10 doubled, Ben gets 278 lambs for
+  88, and the job comes to 1121.13. Copying the old figure to open the next run does the same:
+  `reads 40, reset`, `run 2`, `reads 40`, `reads 75` gives 115 for 75.
+- **A day with only closing readings pays nobody.** If the next day's sheet is just
+  `stand 1: reads 150` and `stand 2: reads 210`, since nobody moved, the job still comes to 721.18.
+  FORMAT.md says that nothing carries over, but not that such a sheet passes without a word.
+
+These exit with 1, but show a wrong number beside the withheld ones:
+- **A handover that's written in late leaves the shearer before overpaid.** Ana shore 33 here, and is
+  given 60, which is counted up to 160, though the counter is later read at 133. Only Ben and Cy are
+  withheld. README.md names this gap, as a mend that uncovers another drop.
+
+      stand 1: reads 100, shearer Ana, class ewes
+      stand 1: reads 160, shearer Cy
+      stand 1: reads 170
+      stand 1: reads 133, shearer Ben
+      stand 1: reads 200
+
+- **A line that's put on the other stand holds up only the stand that lost it.** With `stand 2` for
+  `stand 1` on line 10, Ben's ewes are withheld, but Ana's pay is given as 782.54, for 340.94. So a
+  figure on a sheet with a problem isn't always safe to pay.
+
+Smaller things:
+- A class can't be called `first-class ewes`, by FORMAT.md's rule for names. The sheet is refused.
+- An accented letter sorts after `z`, so Māia's rows come after Mere's, and Émile's after Zed's.
