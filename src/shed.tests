@@ -405,3 +405,22 @@ test "a handover's lost line is caught where it can be, and wrongs no third shea
     }
   )
 }
+
+test "writing any line twice never turns a printed total into another number" (
+  spells: List<Spell>,
+  slips: Slips,
+) with scenarios {
+  written = with_slips(work_day(spells.first_items(8)).written, slips)
+  printout.with_tool(() => {
+    :report(plain) = printout.of(sheet_text(written)) else return
+    for at, line in written {
+      var doubled = copy written
+      doubled.insert(at, line)
+      :report(report) = printout.of(sheet_text(doubled)) else continue
+      expect Set.of(report.totals.keys()) == Set.of(plain.totals.keys())
+      for account, total in plain.totals {
+        if total is :heads(was) and report.totals[account] is :heads(now) { expect now == was }
+      }
+    }
+  })
+}
