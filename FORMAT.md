@@ -55,6 +55,10 @@ These are reported with their lines, and no totals are printed.
   its number, even the sheet's first, and even if the counters haven't moved. Comments and other
   stands' lines may come between the halves of a move. A move is reported once, at the line where
   the second stand was taken.
+- A reset is written twice: a line reads above the figure that it resets to, changes neither shearer
+  nor class, and has the same reading and the same reset as its stand's previous line, with no `run`
+  line between. Each later line is reported. Show a real repeat by a plain reading between the two,
+  such as `stand 1: reads 0`.
 
 ## Problems that withhold totals
 

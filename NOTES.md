@@ -13,7 +13,7 @@
 3. When a reading drops with no reset noted, or a handover lacks a reading, I'm told which line.
 4. I'm never shown a number for a total that such a line puts in doubt.
 5. A problem on one stand doesn't hold up totals that it can't have touched, and a sheet with no
-   problems has nothing withheld.
+   problems has nothing withheld. A mistake isn't such a problem: it refuses the whole sheet.
 6. No line of my sheet is silently skipped.
 7. On a sheet that's accepted, nobody holds two stands when a run starts.
 8. Every sheep on a job's sheets is paid once, at its shearer's rate for its class, and each sum is
@@ -22,7 +22,8 @@
    withheld.
 10. A name stands for one shearer at most, and the sheep shorn under it are paid to that shearer
     alone.
-11. Rates with no `also` line give the same table and exit code as before there were such lines.
+11. Rates with no `also` line rename nobody, and what refuses a job does so with or without one.
+12. Writing a sheet's line twice in a row never turns a total into another number.
 
 ## Other rules
 - FORMAT.md has the rules of the sheet: its grammar, what refuses it, and what each problem withholds.
@@ -36,6 +37,8 @@
 - Lines that don't follow the grammar are reported first. Other mistakes show once those are mended.
 - Every message about a shearer who's left on two stands gives the whole rule, including "before
   the next run starts", whichever part of it was broken.
+- Naming the shearer or class that a stand already has isn't a change, so it doesn't make a doubled
+  reset a real repeat. A doubled reset refuses the sheet at a vacant stand too.
 - RATES has to be a file, so `--pay -` is refused. So is a second `--pay`.
 - All the mistakes in RATES are reported together, and no sheet is read until it has none.
 - A message about a sheet spells names as that sheet does, though the pay table follows RATES. If

@@ -107,8 +107,9 @@ to be read against FORMAT.md by eye.
 
 **From records to totals** (`settle` in src/tally.stet, unless another file is named).
 
-- The records are refused if a shearer takes a stand that has no class or is left on two stands,
-  and never otherwise. A refusal gives at least one line, and only lines where that happens.
+- The records are refused if a shearer takes a stand that has no class or is left on two stands, or
+  if a reset is written twice, and never otherwise. A refusal gives at least one line, and only lines
+  where that happens.
 - On a sheet that's accepted, nobody holds two stands when a run starts, or when the sheet ends.
 - On such a sheet, every held stand has a class, and while a shearer has two stands, a line about
   either takes them off it (src/roster.stet).
@@ -118,7 +119,9 @@ to be read against FORMAT.md by eye.
 - A rise after a reset counts from the figure that the counter was reset to. A reset that's recorded
   with a reading gives everybody the same count as if the counter had kept climbing, and gives a
   sound sheet no problem (src/resets.stet). On a sheet with a drop or a vacant rise, it can change
-  what's withheld.
+  what's withheld. And one that repeats its stand's previous line refuses the sheet.
+- A record that's written twice in a row never turns a total that's given into another number
+  (src/doubling.stet). It may get the total withheld, or the sheet refused.
 - Every drop, rise at a vacant stand, change that needs a reading and lacks one, and missing closing
   reading is reported, with its line, its stand and any figures. Nothing else is.
 - Each problem names just the totals that FORMAT.md says it withholds. For a drop or a vacant rise,
@@ -170,7 +173,7 @@ or its refusal, is only tested.
   messages, and the rows of both tables, including how names are spelled and money is written.
 - That `--pay` chooses the command, that each of a job's files is read whole and handed through the
   steps above, and that two sheets with the same name or bytes are refused.
-- That rates with no `also` line give the same table and exit code as before there were such lines.
+- That a refusal gives every line with a mistake, and each of them once.
 - That one move gets one message, and that a `run` line refuses nothing unless somebody holds two
   stands at it. src/moves.tests tries one at each place in generated sheets.
 - That the rules themselves give each shearer the sheep that they really shore.
@@ -178,7 +181,7 @@ or its refusal, is only tested.
 src/shed.tests simulates a shed, counts its sheep one by one, and checks the tally against those
 counts. It runs the real command, and reads back the table, the messages and the exit code, for a
 faithful sheet, one with several slips, and one that has lost a handover's line. It excuses a wrong
-total only for the slips above that can't be noticed.
+total only for the slips above that can't be noticed. It also writes each line twice, in turn.
 
 src/paybook.tests runs `--pay` on generated jobs, with their sheets in any order, and compares the
 table with one that's worked out the slow way in integers of any size, with other names and without.

@@ -164,6 +164,18 @@ test "a change of name isn't a handover, so it needs no reading on its line or a
   expect_pay(ana_rates, sheet, CommandResult { stdout })
 }
 
+test "a change of name doesn't make a doubled reset a real repeat" with scenarios {
+  sheet = """
+    stand 1: reset, shearer Ana, class ewes
+    stand 1: reads 50, reset
+    stand 1: reads 50, reset, shearer Annie
+    """
+  with_job(() => {
+    write_file("rates.txt", ana_rates)
+    expect pay("", sheet).stderr.starts_with("-: line 3: stand 1 repeats the reading and reset")
+  })
+}
+
 test "a sheet that withholds a row under two names is named once" with scenarios {
   sheet = """
     stand 1: reads 0, shearer Annie, class ewes

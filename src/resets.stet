@@ -64,7 +64,7 @@ pub proof fn reset_changes_no_total(plain: Sheet, changed: Sheet, reset: Reset, 
   earns_the_same(plain.entries, changed.entries, reset, plain.entries.size, account)
 }
 
-// So a reset can't hold up the totals of a sound sheet, or make a flawed one pass as sound.
+// So a reset can't give a sound sheet a problem, or make a flawed one pass as sound.
 pub proof fn reset_makes_and_hides_no_problem(plain: Sheet, changed: Sheet, reset: Reset) {
   require has_reset(plain.entries, changed.entries, reset)
   require changed.last_run_line == plain.last_run_line

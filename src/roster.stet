@@ -17,13 +17,13 @@ type Roster {
 // the one that a move will be if it isn't finished.
 spec fn Roster.is_true(self, entries: [Entry], at: Int) -> Bool {
   0 <= at <= entries.size
-    and (every mistake in @mistakes { rules.is_mistaken_line(entries, mistake.line) })
+    and (every mistake in @mistakes { rules.is_bad_take_line(entries, mistake.line) })
     and (every shearer, stand in @stands { rules.shearer_on(entries[..at], stand) == shearer })
     and (every shearer, move in @moves {
       move.from != move.to
         and @stands.get(shearer) == move.to
         and rules.shearer_on(entries[..at], move.from) == shearer
-        and (will_finish(entries, at, shearer, move) or rules.is_mistaken_line(entries, move.line))
+        and (will_finish(entries, at, shearer, move) or rules.is_bad_take_line(entries, move.line))
     })
 }
 
@@ -48,14 +48,14 @@ spec fn will_finish(entries: [Entry], at: Int, shearer: Text, move: Move) -> Boo
 // Returns the mistakes in the order of their lines.
 pub fn mistakes(steps: [Step], entries: ProofOnly<[Entry]>) -> List<Mistake> {
   proved require board.is_replay(steps, entries)
-  claim result.is_empty() == rules.has_no_mistake(entries)
-  claim every mistake in result { rules.is_mistaken_line(entries, mistake.line) }
+  claim result.is_empty() == every at in 0..entries.size { not rules.is_bad_take(entries, at) }
+  claim every mistake in result { rules.is_bad_take_line(entries, mistake.line) }
 
   var roster = Roster {}
   for at, step in steps {
     invariant roster.is_true(entries, at) and roster.knows_every_holder(entries, at)
     invariant if roster.is_clear(entries, at) {
-      every earlier in 0..at { not rules.is_mistaken(entries, earlier) }
+      every earlier in 0..at { not rules.is_bad_take(entries, earlier) }
     }
 
     roster.follow(step, entries, proof_only(at))
@@ -70,7 +70,7 @@ fn Roster.follow(edit self, step: Step, entries: ProofOnly<[Entry]>, at: ProofOn
   claim @is_true(entries, at + 1)
   claim @knows_every_holder(entries, at + 1)
   claim if @is_clear(entries, at + 1) { (old self).is_clear(entries, at) }
-  claim if @is_clear(entries, at + 1) { not rules.is_mistaken(entries, at) }
+  claim if @is_clear(entries, at + 1) { not rules.is_bad_take(entries, at) }
 
   if step.opens_run { @start_run() }
   if step.before.shearer is some(shearer) { @follow_holder(shearer, step) }

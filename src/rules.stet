@@ -277,7 +277,7 @@ pub spec fn is_move_finished(entries: [Entry], at: Int, shearer: Text, from: Int
 }
 
 // A shearer takes a stand that has no class, or takes one and is left on another too.
-pub spec fn is_mistaken(entries: [Entry], at: Int) -> Bool {
+pub spec fn is_bad_take(entries: [Entry], at: Int) -> Bool {
   if not (0 <= at < entries.size) { return false }
   stand = entries[at].record.stand
   shearer = shearer_on(entries[..at + 1], stand) else return false
@@ -287,6 +287,38 @@ pub spec fn is_mistaken(entries: [Entry], at: Int) -> Bool {
   }
 
   takes(entries, at, shearer) and (class_on(entries[..at + 1], stand) is none or is_left_on_another)
+}
+
+pub spec fn is_bad_take_line(entries: [Entry], line: Int) -> Bool {
+  any at, entry in entries { entry.line == line and is_bad_take(entries, at) }
+}
+
+// The position of the last entry about the stand, unless a later entry opens a run.
+pub spec fn last_in_run(entries: [Entry], stand: Int) -> Int? {
+  claim if result is some(at) { 0 <= at < entries.size }
+
+  last = entries.last() else return none
+  if last.record.stand == stand { return entries.size - 1 }
+  if last.opens_run { none } else { last_in_run(entries[..entries.size - 1], stand) }
+}
+
+// The entry reads above the figure that it resets to and changes neither shearer nor class, and its
+// stand's previous entry has the same reading and reset, in the same run.
+pub spec fn is_doubled_reset(entries: [Entry], at: Int) -> Bool {
+  if not (0 <= at < entries.size) or entries[at].opens_run { return false }
+  record = entries[at].record
+  reading = record.reading else return false
+  reset_to = record.reset_to else return false
+  previous = last_in_run(entries[..at], record.stand) else return false
+  reading > reset_to
+    and shearer_on(entries[..at + 1], record.stand) == shearer_on(entries[..at], record.stand)
+    and class_on(entries[..at + 1], record.stand) == class_on(entries[..at], record.stand)
+    and entries[previous].record.reading == reading
+    and entries[previous].record.reset_to == reset_to
+}
+
+pub spec fn is_mistaken(entries: [Entry], at: Int) -> Bool {
+  is_bad_take(entries, at) or is_doubled_reset(entries, at)
 }
 
 pub spec fn is_mistaken_line(entries: [Entry], line: Int) -> Bool {

@@ -88,6 +88,14 @@ fn Shed.happen(edit self, event: Event) {
     }
     :zero(stand, to) => {
       @note(stand, none, to)
+
+      // The boss shows a real repeat by a plain reading between the two.
+      if is_doubled_reset(@written, @written.size - 1) {
+        _ = @written.pop()
+        @note(stand, none)
+        @note(stand, none, to)
+      }
+
       @stations[stand].counter = to
     }
   }
@@ -133,6 +141,37 @@ fn sheet_text(written: [Written]) -> Text { written.map(line_text).join("\n") }
 
 fn settle(written: [Written]) -> tally.Tally { tally.settle(sheet.parse(sheet_text(written))) }
 
+// Here a line with a reset never has another change.
+fn is_doubled_reset(written: [Written], at: Int) -> Bool {
+  :note(note) = written[at] else return false
+  (some(reading), some(to)) = (note.reading, note.reset_to) else return false
+  run = written[written[..at].find_last_where(each => each is :heading) else 0..at]
+  previous = notes_on(run.filter(each => line_text(each) != ""), [note.stand]).last()
+  reading > to and previous?.reading == reading and previous?.reset_to == to
+}
+
+// Returns the lines that refuse the sheet, apart from those of a move.
+fn mistaken_lines(written: [Written]) -> List<Int> {
+  List.filled_by(written.size, at => at + 1).filter(line => is_doubled_reset(written, line - 1))
+}
+
+fn is_about(error: Str, line: Int) -> Bool { error.starts_with("line {line}: stand ") }
+
+// Returns none if the sheet is refused, as it has to be for just its mistaken lines.
+fn report_of(written: [Written]) -> Report? {
+  lines = mistaken_lines(written)
+  match printout.of(sheet_text(written)) {
+    :report(report) => {
+      expect lines.is_empty()
+      report
+    }
+    :refusal(errors) => {
+      expect errors.size == lines.size and every at, line in lines { is_about(errors[at], line) }
+      none
+    }
+  }
+}
+
 fn Shed.true_totals(self) -> Map<Account, tally.Total> {
   Map.of(@worked.keys(), ((account, _)) => (account, tally.Total.heads(@shorn.get(account) else 0)))
 }
@@ -173,6 +212,10 @@ test "after a slip is noticed, each total is right or withheld" (spells: List<Sp
     :note(note) = written else continue
     var flawed = copy shed.written
     flawed[at] = :note(slipped(note, slip))
+    if not mistaken_lines(flawed).is_empty() {
+      expect settle(flawed) fails sheet.Refused { .. }
+      continue
+    }
 
     settled = settle(flawed)
     is_last_of_stand = at >= shed.written.size - 3
@@ -251,9 +294,9 @@ test "the command prints what was settled, and each message is true of its line"
   slips: List<(u8, Slip)>,
 ) with scenarios {
   flawed = with_slips(work_day(spells).written, slips)
-  settled = settle(flawed)
   printout.with_tool(() => {
-    :report(report) = printout.of(sheet_text(flawed)) else panic("the sheet was refused")
+    report = report_of(flawed) else return
+    settled = settle(flawed)
     expect report.totals == settled.totals
     expect report.messages.size == settled.problems.size
     for at, message in report.messages {
@@ -318,7 +361,7 @@ test "with several slips, each printed total is right, unless a slip on it can't
   }
 
   printout.with_tool(() => {
-    :report(report) = printout.of(sheet_text(flawed)) else panic("the sheet was refused")
+    report = report_of(flawed) else return
     true_totals = shed.true_totals()
     expect Set.of(report.totals.keys()) == Set.of(true_totals.keys())
     for account, total in report.totals {
@@ -376,14 +419,18 @@ test "a handover's lost line is caught where it can be, and wrongs no third shea
       var flawed = copy shed.written
       flawed[at] = :blank
       required_error = half_move_error(flawed, at, lost)
+      mistaken = mistaken_lines(flawed)
       match printout.of(sheet_text(flawed)) {
         :refusal(errors) => {
-          leaver = lost.outgoing?.shearer else panic("nobody was left on a stand")
-          expect errors.all(error => error.contains(": {leaver} takes stand"))
+          for error in errors.filter(each => not mistaken.any(line => is_about(each, line))) {
+            leaver = lost.outgoing?.shearer else panic("nobody was left on a stand")
+            expect error.contains(": {leaver} takes stand")
+          }
+
           if required_error is some(error) { expect errors.has(error) }
         }
         :report(report) => {
-          expect required_error is none
+          expect required_error is none and mistaken.is_empty()
           is_unexplained = lost.outgoing is none
             and notes_on(flawed[at..], [lost.stand])[0].reading != lost.reading
           if is_unexplained {
@@ -412,7 +459,7 @@ test "writing any line twice never turns a printed total into another number" (
 ) with scenarios {
   written = with_slips(work_day(spells.first_items(8)).written, slips)
   printout.with_tool(() => {
-    :report(plain) = printout.of(sheet_text(written)) else return
+    plain = report_of(written) else return
     for at, line in written {
       var doubled = copy written
       doubled.insert(at, line)

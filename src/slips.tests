@@ -28,3 +28,55 @@ test "a reset that's written twice refuses the sheet" with scenarios {
   reworded = "STAND 1: reads 190, class Lambs, reset to 0  # after smoko\n"
   expect refused_lines(day.replace("class rams\n", "class rams\n{reworded}")) == [12]
 }
+
+test "the message says how to show a real repeat" with scenarios {
+  input = "stand 3: reset, shearer Ana, class ewes\n" + "stand 3: reads 40, reset\n".repeat(2)
+  message = "line 3: stand 3 repeats the reading and reset of line 2, so its sheep would be "
+    + "counted twice: remove one, or show a real repeat by a plain reading between the two"
+  with_job(() => {
+    expect run_command("", input: input).stderr.lines()[0] == message
+  })
+}
+
+test "a repeat is real after a run's line or a reading, or with a change" with scenarios {
+  input = """
+    run 1
+    stand 1: reads 0, reset, shearer Ana, class ewes
+    stand 1: reads 0, reset
+    stand 2: reads 7, class ewes
+    stand 1: reads 40, reset
+    run 2
+    stand 1: reads 40, reset
+    stand 1: reads 0
+    stand 1: reads 40, reset
+    stand 1: reads 40, reset, class lambs
+    stand 1: reads 40, reset, shearer Ben
+    stand 1: reads 12
+    stand 2: reads 7
+    """
+  stdout = """
+    Shearer  Class  Head
+    Ana      ewes    160
+    Ana      lambs    40
+    Ben      lambs    12
+
+    """
+  with_job(() => {
+    expect run_command("", input: input) == CommandResult { stdout }
+  })
+}
+
+test "each copy is reported, along with the other mistakes" with scenarios {
+  reset = "stand 1: reads 88, reset to 5"
+  (lines, refused): (List<Text>, List<Int>) = each(
+    ([reset, reset, "stand 2: shearer Ben", reset], [16, 17, 18]),
+    ([reset, "{reset}, shearer BEN, class lambs"], [16]),
+    (["{reset}, vacant", "{reset}, vacant"], [16]),
+    ([reset, "run 3", "stand 2: reads 140", reset], []),
+    ([reset, "stand 1: class lambs", reset], []),
+    ([reset, "stand 1: reads 88, reset to 6"], []),
+    ([reset, "stand 1: reads 89, reset to 5"], []),
+    (["stand 1: reads 88, reset to 90", "stand 1: reads 88, reset to 90"], []),
+  )
+  expect refused_lines(day + lines.join("\n")) == refused
+}

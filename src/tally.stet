@@ -4,6 +4,7 @@ import ./problems { Problem }
 import ./roster
 import ./rules
 import ./sheet { Entry, Refused, Sheet }
+import ./slips
 
 // A withheld total has the lines of its problems and no number, so a report can't show one.
 pub type Total = heads(i128) | withheld(List<Int>)
@@ -22,7 +23,8 @@ spec fn are_lines_of(lines: [Int], found: [Problem], account: Account) -> Bool {
 }
 
 pub fn settle(written: Sheet) -> Tally {
-  // A sheet is refused just if a shearer takes a stand with no class, or is left on two stands.
+  // A sheet is refused just if a shearer takes a stand with no class or is left on two stands, or
+  // a reset is written twice.
   claim succeeds == rules.has_no_mistake(written.entries)
 
   // A refusal points to at least one line, and only to lines where one of those happens.
@@ -134,7 +136,10 @@ pub fn settle(written: Sheet) -> Tally {
 
   steps = board.replay(written.entries)
   mistakes = roster.mistakes(steps, proof_only(written.entries))
-  if not mistakes.is_empty() { fail Refused { mistakes } }
+    + slips.doubled_resets(steps, proof_only(written.entries))
+  if not mistakes.is_empty() {
+    fail Refused { mistakes: mistakes.sorted_by(each => each.line) }
+  }
 
   prove every at in 0..=written.entries.size {
     if at == written.entries.size or written.entries[at].opens_run {

@@ -37,3 +37,11 @@ code=0
 [ "$code" = 2 ]
 [ ! -s out ]
 [ "$(grep -c 'before the next run starts' err)" = 50000 ]
+
+# One reset is written 100,000 times.
+awk 'BEGIN { for (i = 0; i < 100000; i++) print "stand 1: reads 9, reset, shearer Ana, class ewes" }' > copies
+code=0
+"$PROGRAM" copies > out 2> err || code=$?
+[ "$code" = 2 ]
+[ ! -s out ]
+[ "$(grep -c 'repeats the reading and reset' err)" = 99999 ]

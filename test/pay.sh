@@ -8,7 +8,10 @@ awk 'BEGIN {
   for (day = 0; day < 2000; day++) {
     file = "day" day
     print "stand " day ": reset, shearer Ana, class ewes" > file
-    for (i = 0; i < 50; i++) print "stand " day ": reads 9223372036854775807, reset" > file
+    for (i = 0; i < 50; i++) {
+      print "stand " day ": reads 9223372036854775807, reset" > file
+      print "stand " day ": reads 0" > file
+    }
     close(file)
   }
 }'
