@@ -80,3 +80,8 @@ test "each copy is reported, along with the other mistakes" with scenarios {
   )
   expect refused_lines(day + lines.join("\n")) == refused
 }
+
+test "a stand's only line refuses the sheet, if it names no shearer" with scenarios {
+  expect refused_lines(day.replace("stand 2: reads 83", "stand 22: reads 83")) == [12]
+  expect refused_lines("stand 1: reads 150\nstand 2: reads 210{each("", ", vacant")}") == [1, 2]
+}
