@@ -317,6 +317,13 @@ pub spec fn is_doubled_reset(entries: [Entry], at: Int) -> Bool {
     and entries[previous].record.reset_to == reset_to
 }
 
+// No other entry is about this one's stand.
+pub spec fn is_alone(entries: [Entry], at: Int) -> Bool {
+  0 <= at < entries.size and every other, entry in entries {
+    other == at or entry.record.stand != entries[at].record.stand
+  }
+}
+
 pub spec fn is_mistaken(entries: [Entry], at: Int) -> Bool {
   is_bad_take(entries, at) or is_doubled_reset(entries, at)
 }

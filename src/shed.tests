@@ -471,3 +471,17 @@ test "writing any line twice never turns a printed total into another number" (
     }
   })
 }
+
+test "a line that's put on a stand which isn't in the shed is pointed to" (spells: List<Spell>)
+    with scenarios {
+  shed = work_day(spells.first_items(8))
+  printout.with_tool(
+    () => for at, written in shed.written {
+      :note(note) = written else continue
+      var flawed = copy shed.written
+      flawed[at] = :note(Note { ..note, stand: 22 })
+      :refusal(errors) = printout.of(sheet_text(flawed)) else panic("the sheet was accepted")
+      expect errors.any(each => each.starts_with("line {at + 1}: ") and each.contains("stand 22"))
+    }
+  )
+}

@@ -91,6 +91,11 @@ pub fn settle(written: Sheet) -> Tally {
     }
   }
 
+  // No line vanishes. It takes two to count a sheep, so a stand with one can't pass in silence.
+  claim if succeeds and result.problems.is_empty() {
+    every at in 0..written.entries.size { not rules.is_alone(written.entries, at) }
+  }
+
   // No problem is reported where there's none, or names a total that it doesn't put in doubt.
   claim if succeeds {
     every problem in result.problems { problems.is_real(problem, written) }
