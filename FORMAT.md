@@ -59,6 +59,8 @@ These are reported with their lines, and no totals are printed.
   nor class, and has the same reading and the same reset as its stand's previous line, with no `run`
   line between. Each later line is reported. Show a real repeat by a plain reading between the two,
   such as `stand 1: reads 0`.
+- A line is its stand's only one and names no shearer, even if it says `vacant`. Its stand's number
+  may be mistyped, or the sheet may not say who's there. A spare stand needs two lines, or none.
 
 ## Problems that withhold totals
 

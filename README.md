@@ -107,9 +107,10 @@ to be read against FORMAT.md by eye.
 
 **From records to totals** (`settle` in src/tally.stet, unless another file is named).
 
-- The records are refused if a shearer takes a stand that has no class or is left on two stands, or
-  if a reset is written twice, and never otherwise. A refusal gives at least one line, and only lines
-  where that happens.
+- The records are refused if a shearer takes a stand that has no class or is left on two stands, if
+  a reset is written twice, or if a stand's only record names no shearer, and never otherwise. A
+  refusal gives at least one line, and only lines where that happens.
+- A sheet with a stand that has only one record is either refused or has a problem reported.
 - On a sheet that's accepted, nobody holds two stands when a run starts, or when the sheet ends.
 - On such a sheet, every held stand has a class, and while a shearer has two stands, a line about
   either takes them off it (src/roster.stet).
@@ -181,7 +182,8 @@ or its refusal, is only tested.
 src/shed.tests simulates a shed, counts its sheep one by one, and checks the tally against those
 counts. It runs the real command, and reads back the table, the messages and the exit code, for a
 faithful sheet, one with several slips, and one that has lost a handover's line. It excuses a wrong
-total only for the slips above that can't be noticed. It also writes each line twice, in turn.
+total only for the slips above that can't be noticed. It also writes each line twice, in turn, and puts
+each on a stand that isn't in the shed.
 
 src/paybook.tests runs `--pay` on generated jobs, with their sheets in any order, and compares the
 table with one that's worked out the slow way in integers of any size, with other names and without.

@@ -247,7 +247,9 @@ test "any sheet is paid, withheld or refused as if it had been altered to the cr
 ) with scenarios {
   with_job(() => {
     write_file("rates.txt", "{ana_rates}shearer Ana, also Nan\nshearer Ben, also Blue")
-    var sheet = ""
+
+    // So that no drawn line is its stand's only one.
+    var sheet = "stand 1: vacant\nstand 2: vacant\n"
     for at, line in drawn.first_items(10) {
       sheet.add("{line_text(line, at)}\n")
       ran = pay("", sheet)

@@ -155,7 +155,10 @@ test "a job on which nobody shore has just its sum, even with a rise at a vacant
   stderr = "-: line 4: stand 1 rises from 4 (line 3) to 6 while vacant\n"
   with_job(() => {
     write_file("wet.txt", wet)
-    expect pay("wet.txt") == CommandResult { stdout }
+    ran = pay("wet.txt")
+    expect (ran.exit_code, ran.stdout) == (2, "")
+    expect ran.stderr.starts_with("wet.txt: line 3: stand 1 has no other line")
+    expect pay("", "{wet}stand 1: reads 4") == CommandResult { stdout }
     expect pay("", "{wet}stand 1: reads 6") == CommandResult { exit_code: 1, stdout, stderr }
   })
 }

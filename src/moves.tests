@@ -135,9 +135,11 @@ fn line_text(line: Line, reading: Int) -> Text {
   }
 }
 
-// Ends by vacating each stand, so that a move which is still open may be finished.
+// Ends by vacating each stand, so that a move which is still open may be finished. That mustn't be
+// the spare stand's only line.
 fn sheet_text(lines: [Line]) -> Text {
-  var whole = copy lines
+  var whole: List<Line> = [:reading(3)]
+  whole.extend(lines)
   for stand in 1..=3 { whole.push(:handover(stand, none)) }
   List.filled_by(whole.size, at => line_text(whole[at], at)).join("\n")
 }

@@ -146,13 +146,21 @@ fn is_doubled_reset(written: [Written], at: Int) -> Bool {
   :note(note) = written[at] else return false
   (some(reading), some(to)) = (note.reading, note.reset_to) else return false
   run = written[written[..at].find_last_where(each => each is :heading) else 0..at]
-  previous = notes_on(run.filter(each => line_text(each) != ""), [note.stand]).last()
+  previous = notes_on(run, [note.stand]).last()
   reading > to and previous?.reading == reading and previous?.reset_to == to
+}
+
+fn is_stray(written: [Written], at: Int) -> Bool {
+  :note(note) = written[at] else return false
+  notes_on(written, [note.stand]) == [note] and not line_text(written[at]).contains("shearer")
 }
 
 // Returns the lines that refuse the sheet, apart from those of a move.
 fn mistaken_lines(written: [Written]) -> List<Int> {
-  List.filled_by(written.size, at => at + 1).filter(line => is_doubled_reset(written, line - 1))
+  kept = written.map(each => if line_text(each) == "" { Written.blank } else { each })
+  List
+    .filled_by(kept.size, at => at + 1)
+    .filter(line => is_doubled_reset(kept, line - 1) or is_stray(kept, line - 1))
 }
 
 fn is_about(error: Str, line: Int) -> Bool { error.starts_with("line {line}: stand ") }

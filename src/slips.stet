@@ -48,3 +48,52 @@ fn doubled_reset(step: Step, previous: Step) -> Mistake {
     + "between the two"
   Mistake { line: step.line, reason }
 }
+
+pub fn stray_lines(entries: [Entry]) -> List<Mistake> {
+  claim every mistake in result {
+    any at, entry in entries { entry.line == mistake.line and rules.is_stray(entries, at) }
+  }
+
+  claim every at, entry in entries {
+    if rules.is_stray(entries, at) {
+      any mistake in result { mistake.line == entry.line }
+    }
+  }
+
+  several = stands_with_several_lines(entries)
+  var mistakes = List<Mistake>()
+  for entry in entries {
+    stand = entry.record.stand
+    if several.has(stand) or entry.record.holder is :shearer(_) { continue }
+
+    reason = "stand {stand} has no other line, and this one names no shearer: "
+      + "check the stand's number, or say who holds it"
+    mistakes.push(Mistake { line: entry.line, reason })
+  }
+
+  mistakes
+}
+
+fn stands_with_several_lines(entries: [Entry]) -> Set<Int> {
+  claim every at, entry in entries {
+    result.has(entry.record.stand) != rules.is_alone(entries, at)
+  }
+
+  var seen = Set<Int>(), several = Set<Int>()
+  for done, entry in entries {
+    invariant every stand: Int {
+      seen.has(stand) == any at in 0..done { entries[at].record.stand == stand }
+    }
+
+    invariant every stand: Int {
+      several.has(stand) == any at in 0..done {
+        entries[at].record.stand == stand
+          and any other in 0..at { entries[other].record.stand == stand }
+      }
+    }
+
+    if not seen.add(entry.record.stand) { _ = several.add(entry.record.stand) }
+  }
+
+  several
+}

@@ -1,6 +1,6 @@
 // Runs the real command on sheets with a slip of the pen that has to refuse them.
 import server/scenarios { CommandResult, run_command }
-import ./job { pay, with_job }
+import ./job { pay, refusal, with_job }
 
 const day: Str = embed "../examples/day.txt"
 
@@ -84,4 +84,28 @@ test "each copy is reported, along with the other mistakes" with scenarios {
 test "a stand's only line refuses the sheet, if it names no shearer" with scenarios {
   expect refused_lines(day.replace("stand 2: reads 83", "stand 22: reads 83")) == [12]
   expect refused_lines("stand 1: reads 150\nstand 2: reads 210{each("", ", vacant")}") == [1, 2]
+}
+
+test "the message gives the stand, and its sheet's name in a job" with scenarios {
+  reason = "has no other line, and this one names no shearer: "
+    + "check the stand's number, or say who holds it"
+  with_job(() => {
+    expect pay("mon.txt -", "stand 1: reads 150\nstand 22: reads 210, vacant")
+      == refusal("sheets", ["-: line 1: stand 1 {reason}", "-: line 2: stand 22 {reason}"])
+  })
+}
+
+test "a stray line is reported with the other mistakes, and a spare stand isn't" with scenarios {
+  reset = "stand 1: reads 88, reset"
+  (lines, refused): (List<Text>, List<Int>) = each(
+    (
+      ["stand 3: reset", reset, reset, "stand 2: shearer Ben", "stand 4: class ewes"],
+      [15, 17, 18, 19],
+    ),
+    (["stand 3: vacant"], [15]),
+    (["stand 3: reads 0, shearer Cy"], [15]),
+    (["stand 3: reads 0, shearer Cy, class ewes"], []),
+    (["stand 3: reads 7", "run 3", "stand 03: vacant"], []),
+  )
+  expect refused_lines(day + lines.join("\n")) == refused
 }

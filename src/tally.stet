@@ -23,8 +23,8 @@ spec fn are_lines_of(lines: [Int], found: [Problem], account: Account) -> Bool {
 }
 
 pub fn settle(written: Sheet) -> Tally {
-  // A sheet is refused just if a shearer takes a stand with no class or is left on two stands, or
-  // a reset is written twice.
+  // A sheet is refused just if a shearer takes a stand with no class or is left on two stands, a
+  // reset is written twice, or a stand's only line names no shearer.
   claim succeeds == rules.has_no_mistake(written.entries)
 
   // A refusal points to at least one line, and only to lines where one of those happens.
@@ -142,6 +142,7 @@ pub fn settle(written: Sheet) -> Tally {
   steps = board.replay(written.entries)
   mistakes = roster.mistakes(steps, proof_only(written.entries))
     + slips.doubled_resets(steps, proof_only(written.entries))
+    + slips.stray_lines(written.entries)
   if not mistakes.is_empty() {
     fail Refused { mistakes: mistakes.sorted_by(each => each.line) }
   }
@@ -169,6 +170,14 @@ pub fn settle(written: Sheet) -> Tally {
     }
   } by {
     rules.work_is_counted_or_doubted(written, stand, account)
+  }
+
+  prove every at in 0..written.entries.size {
+    if rules.is_alone(written.entries, at) {
+      rules.is_unclosed(written, written.entries[at].record.stand)
+    }
+  } by {
+    rules.lone_line_is_noticed(written, at)
   }
 
   counted = count_heads(steps, proof_only(written.entries))

@@ -38,10 +38,16 @@ code=0
 [ ! -s out ]
 [ "$(grep -c 'before the next run starts' err)" = 50000 ]
 
-# One reset is written 100,000 times.
-awk 'BEGIN { for (i = 0; i < 100000; i++) print "stand 1: reads 9, reset, shearer Ana, class ewes" }' > copies
+# One reset is written 100,000 times, between lines for as many stands that nobody works.
+awk 'BEGIN {
+  for (i = 1; i <= 100000; i++) {
+    print "stand 0: reads 9, reset, shearer Ana, class ewes"
+    print "stand " i ": reads 9"
+  }
+}' > copies
 code=0
 "$PROGRAM" copies > out 2> err || code=$?
 [ "$code" = 2 ]
 [ ! -s out ]
 [ "$(grep -c 'repeats the reading and reset' err)" = 99999 ]
+[ "$(grep -c 'has no other line' err)" = 100000 ]
