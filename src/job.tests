@@ -192,6 +192,15 @@ test "a class with only somebody else's rate refuses the job" with scenarios {
   })
 }
 
+test "a slip in the class of a shearer's own rate refuses the job" with scenarios {
+  with_job(() => {
+    write_file("rates.txt", "class ewes: 245.50\nshearer Ben, class ewe: 260\n")
+    ran = pay("", "stand 1: reset, shearer Ben, class ewes\nstand 1: reads 100\n")
+    expect (ran.exit_code, ran.stdout) == (2, "")
+    expect ran.stderr.starts_with("rates.txt: line 2: ")
+  })
+}
+
 test "what's wrong with the rates is reported first" with scenarios {
   with_job(() => {
     write_file("rates.txt", "class ewes: 245.50\nshearer Ana\nshearer Ben\nclass EWES: 245.50\n")
