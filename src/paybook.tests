@@ -125,6 +125,10 @@ fn Book.table_lines(self, days: [Weekday]) -> List<Text> {
   lines + [line_for("all: all:", entries)]
 }
 
+fn single_spaced(table: Str) -> List<Text> {
+  table.lines().map(line => line.words().list().join(" "))
+}
+
 test "the pay table agrees with a plain pay book, whatever the sheets' order" (book: Book)
     with scenarios {
   var days: List<Weekday> = [:mon, :tue, :wed]
@@ -135,10 +139,34 @@ test "the pay table agrees with a plain pay book, whatever the sheets' order" (b
     for day in days { write_file("{day}", book.sheet_text(day)) }
 
     ran = run_command("--pay rates {days.map(day => day.name).join(" ")}")
-    expect ran.stdout.lines().map(line => line.words().list().join(" ")) == book.table_lines(days)
+    expect single_spaced(ran.stdout) == book.table_lines(days)
 
     unread = book.stints.count(stint => stint.is_unread())
     expect ran.stderr.lines().size == unread
     expect ran.exit_code == if unread == 0 { 0 } else { 1 }
+  })
+}
+
+type Place = Int where 0 <= it <= 3
+
+// Drops a letter from the class on each line of the rates that has one, in turn.
+test "a misspelled class in the rates never changes anybody's pay" (book: Book, place: Place)
+    with scenarios {
+  printout.with_tool(() => {
+    for day in Weekday.all { write_file("{day}", book.sheet_text(day)) }
+    lines = book.rates_text().lines().map(line => "{line}")
+    for at, line in lines {
+      (before, some(price)) = line.cut_text("class ") else continue
+      var slipped = copy lines
+      slipped[at] = "{before}class {price[..place]}{price[place + 1..]}"
+      write_file("rates", slipped.join("\n"))
+
+      ran = run_command("--pay rates mon tue wed")
+      if ran.exit_code == 2 {
+        expect ran.stdout == ""
+      } else {
+        expect single_spaced(ran.stdout) == book.table_lines(Weekday.all)
+      }
+    }
   })
 }
