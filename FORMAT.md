@@ -113,3 +113,6 @@ These refuse the whole job:
   class that they have no rate for, even if the total is 0 or withheld. Each such shearer, or shearer
   and class, is reported at the sheet's first line where it happens.
 - Two sheets have the same name or the same bytes, since a day would be paid twice.
+- A shearer's own rate is for a class that has no class rate, and that nobody holds a stand under on
+  any of the sheets. Each such line of the rates is reported with its class, after the sheets'
+  problems, but only when nothing else refuses the job.

@@ -40,7 +40,11 @@
 - Naming the shearer or class that a stand already has isn't a change, so it doesn't make a doubled
   reset a real repeat. A doubled reset refuses the sheet at a vacant stand too.
 - RATES has to be a file, so `--pay -` is refused. So is a second `--pay`.
-- All the mistakes in RATES are reported together, and no sheet is read until it has none.
+- All the mistakes that RATES has by itself are reported together, and no sheet is read until it has
+  none.
+- An own rate whose class has no class rate is accepted once anybody holds a stand under that class,
+  even with a total that's 0 or withheld. The class of a vacant stand doesn't count. The message
+  spells the class as the rate's line does.
 - A message about a sheet spells names as that sheet does, though the pay table follows RATES. If
   the sheet uses several of a shearer's names, its messages all use the first.
 - A line with `also` that's a mistake still puts its shearer in the crew, and still counts as giving

@@ -83,7 +83,8 @@ called `-`.
   `mon.txt: line 4:`.
 - A file that can't be read, a refused sheet or any of [a job's mistakes](FORMAT.md#a-job) refuses
   the whole job, with no table and exit code 2. Mistakes in RATES are reported first, and once it's
-  sound, every sheet at fault. The other exit codes are as above.
+  sound, every sheet at fault. Last comes any own rate for a class that has no class rate and that
+  nobody worked. The other exit codes are as above.
 
 A second copy of a day is only noticed if it has the same name or exactly the same bytes. One with
 another comment, or other line endings, is paid as another day.
@@ -161,9 +162,11 @@ or its refusal, is only tested.
   (src/pay.stet).
 - A row is withheld just if one of its totals is, and it names just those totals' sheets, in order.
   Each sum is exactly that of its rows, and is withheld just if one of them is.
+- An own rate is found to be stray just if its class has no class rate, and no total on any sheet.
 - The table that's written is made from each accepted sheet's totals, once. If the rates or any sheet
-  is refused, nothing is written and the job exits with 2. Otherwise it exits with 3 if the table
-  isn't written, or else with 1 if a sheet has a problem and 0 if not (`print_pay` in src/main.stet).
+  is refused, or an own rate is stray, nothing is written and the job exits with 2. Otherwise it exits
+  with 3 if the table isn't written, or else with 1 if a sheet has a problem and 0 if not (`print_pay`
+  in src/main.stet).
 
 ## What's only tested
 
@@ -187,6 +190,7 @@ each on a stand that isn't in the shed.
 
 src/paybook.tests runs `--pay` on generated jobs, with their sheets in any order, and compares the
 table with one that's worked out the slow way in integers of any size, with other names and without.
+It also misspells each class in the rates, which has to refuse the job or leave the table as it was.
 src/aliases.tests checks that a sheet with other names gets the same table and exit code as one
 that's altered to the crew's names.
 

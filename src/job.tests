@@ -201,6 +201,67 @@ test "a slip in the class of a shearer's own rate refuses the job" with scenario
   })
 }
 
+test "an own rate may go unused, if its class has a rate or is worked on any sheet" with scenarios {
+  own_rates = """
+    class ewes: 245.50
+    class lambs: 210
+    shearer Ben, class lambs: 220
+    shearer Ben, class rams: 500
+    shearer Cy, class rams: 480
+
+    """
+  stdout = """
+    Shearer  Class  Head    Rate     Pay
+    Ben      ewes    100  245.50  245.50
+    Ben      all:    100          245.50
+    Cy       rams      5  480.00   24.00
+    Cy       all:      5           24.00
+    all:     ewes    100          245.50
+    all:     rams      5           24.00
+    all:     all:    105          269.50
+
+    """
+  with_job(() => {
+    write_file("rates.txt", own_rates)
+    write_file("mon.txt", "stand 1: reset, shearer Ben, class ewes\nstand 1: reads 100\n")
+    write_file("wet.txt", "# rained off\nrun 1\n")
+    write_file("wed.txt", "stand 1: reset, shearer Cy, class rams\nstand 1: reads 5\n")
+    expect pay("mon.txt wet.txt wed.txt") == CommandResult { stdout }
+
+    // It's enough to hold the stand, with a total that's 0 or withheld.
+    opening = "stand 1: reset, shearer Cy, class RAMS\n"
+    expect pay("- mon.txt", "{opening}stand 1: reads 0").exit_code == 0
+    expect pay("- mon.txt", opening).exit_code == 1
+  })
+}
+
+test "each stray own rate is reported after the sheets' problems, if nothing else refuses the job"
+    with scenarios {
+  own_rates = """
+    shearer Ana, class ewe: 250
+    class ewes: 245.50
+    shearer Cy, class rams: 480
+    shearer Ben, class EWE: 260
+
+    """
+  spare = "stand 3: reads 0, class rams\nstand 3: reads 2"
+  reason = "has no class rate, and nobody holds a stand under it: is it misspelled?"
+  with_job(() => {
+    write_file("rates.txt", own_rates + each("", "shearer Ana, also Annie"))
+    expect pay("mon.txt -", spare) == refusal("rates", [
+      "-: line 2: stand 3 rises from 0 (line 1) to 2 while vacant",
+      "rates.txt: line 1: class ewe {reason}",
+      "rates.txt: line 3: class rams {reason}",
+      "rates.txt: line 4: class EWE {reason}",
+    ])
+
+    for sheets in ["mon.txt missing.txt", "mon.txt mon.txt", "mon.txt tue.txt", "mon.txt -"] {
+      ran = pay(sheets, "nonsense")
+      expect ran.exit_code == 2 and not ran.stderr.contains("rates.txt")
+    }
+  })
+}
+
 test "what's wrong with the rates is reported first" with scenarios {
   with_job(() => {
     write_file("rates.txt", "class ewes: 245.50\nshearer Ana\nshearer Ben\nclass EWES: 245.50\n")

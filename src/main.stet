@@ -4,7 +4,7 @@
 // Prints the totals or the pay on standard output, and what's wrong on standard error.
 import cli
 import io
-import ./day { Day }
+import ./day { Credit, Day }
 import ./pay
 import ./pay_table
 import ./rates { Rates }
@@ -128,8 +128,15 @@ fn print_pay(rates_file: cli.File, files: [cli.FileOrDash]) -> u8 {
     last pay.work_out returned payroll and table == pay_table.format(payroll).bytes
   }
 
-  // A job is refused just if its rates or one of its sheets are.
-  claim (result == 2) == (read_rates returned none or read_day returned none)
+  // Nobody is paid while an own rate is for a class that has no class rate and isn't worked.
+  claim before pay.work_out(credits) {
+    last read_rates returned some(given)
+      and every line: Int { not given.is_stray(line, classes_of(credits)) }
+  }
+
+  // A job is refused just if its rates or one of its sheets are, or there's such an own rate.
+  claim (result == 2)
+    == (read_rates returned none or read_day returned none or has_stray_rates returned true)
   claim if result == 2 { io.write_stdout never called }
 
   // Otherwise 0 and 1 mean that the table was written, and 0 that no sheet has a problem.
@@ -143,10 +150,7 @@ fn print_pay(rates_file: cli.File, files: [cli.FileOrDash]) -> u8 {
     result == 2 or result == 3
   }
 
-  agreed = read_rates(rates_file) else return io.report(
-    exit_refused,
-    "tally: no pay can be worked out until the rates are mended",
-  )
+  agreed = read_rates(rates_file) else return refuse_job("rates")
 
   // With no files, the one sheet is standard input.
   sheet_count = max(files.size, 1)
@@ -157,11 +161,12 @@ fn print_pay(rates_file: cli.File, files: [cli.FileOrDash]) -> u8 {
     if read_day(files.get(at), agreed, edit seen) is some(settled) { days.push(settled) }
   }
 
-  if days.size < sheet_count {
-    return io.report(exit_refused, "tally: no pay can be worked out until the sheets are mended")
-  }
+  if days.size < sheet_count { return refuse_job("sheets") }
 
-  payroll = pay.work_out(days.flat_map(each => each.credits))
+  credits = days.flat_map(each => each.credits)
+  if has_stray_rates(rates_file, agreed, credits) { return refuse_job("rates") }
+
+  payroll = pay.work_out(credits)
   io.write_stdout(pay_table.format(payroll)) catch e {
     return io.report(exit_output_lost, "tally: the report is incomplete: {e}")
   }
@@ -177,6 +182,18 @@ fn read_rates(file: cli.File) -> Rates? {
     return none
   }
 }
+
+// Reports each own rate that's for a class which has no class rate, and none of these credits.
+fn has_stray_rates(file: cli.File, agreed: Rates, credits: [Credit]) -> Bool {
+  claim result == any line: Int { agreed.is_stray(line, classes_of(credits)) }
+
+  mistakes = agreed.stray_rates(classes_of(credits))
+  prove if mistakes.first() is some(first) { agreed.is_stray(first.line, classes_of(credits)) }
+  print_mistakes(file.text(), Refused { mistakes })
+  not mistakes.is_empty()
+}
+
+fn classes_of(credits: [Credit]) -> List<Text> { credits.map(credit => credit.terms.account.class) }
 
 // Returns none, once it has said why, if the sheet refuses the job.
 fn read_day(file: cli.FileOrDash?, agreed: Rates, edit seen: Seen) -> Day? {
@@ -223,6 +240,11 @@ fn read_bytes(path: Path?) -> List<u8>? {
     Log.line("tally: {e}")
     return none
   }
+}
+
+fn refuse_job(at_fault: Str) -> u8 {
+  io.print_error("tally: no pay can be worked out until the {at_fault} are mended")
+  exit_refused
 }
 
 fn print_repeat(first: Str, second: Str, what: Str) {

@@ -7,8 +7,8 @@ import ./sheet { Mistake, Refused }
 // What a rate is for, by the keys of the names. A class rate has no shearer.
 data Scope { shearer: Text?, class: Text }
 
-// A rate, and the line that gives it.
-data Listed { rate: Rate, line: Int }
+// A rate, the line that gives it, and the class as that line spells it.
+data Listed { rate: Rate, line: Int, class: Text }
 
 // The shearer that a line gives another name to, as it spells them.
 data Owner { shearer: Text, line: Int }
@@ -46,6 +46,37 @@ pub fn Rates.terms(self, account: Account) -> Terms? {
   own = @by_scope.get(Scope { shearer: shearer_key, class: class_key })
   listed = try (own else @by_scope.get(Scope { shearer: none, class: class_key }))
   Terms { account: Account { shearer, class }, rate: listed.rate }
+}
+
+// The line gives a shearer's own rate for the class with this key, which has no class rate.
+spec fn Rates.has_only_own_rate(self, line: Int, class: Text) -> Bool {
+  not @by_scope.has(Scope { shearer: none, class })
+    and any scope, listed in @by_scope { listed.line == line and scope.class == class }
+}
+
+// The line's rate is for a class that's named nowhere else but in own rates.
+pub spec fn Rates.is_stray(self, line: Int, worked: [Text]) -> Bool {
+  any class: Text {
+    @has_only_own_rate(line, class) and every each in worked { names.key(each) != class }
+  }
+}
+
+// Takes the classes that anybody holds a stand under, on any of a job's sheets. An own rate for
+// another class that has no class rate is probably misspelled, and would underpay its shearer.
+pub fn Rates.stray_rates(self, worked: [Text]) -> List<Mistake> {
+  claim every line: Int {
+    @is_stray(line, worked) == any mistake in result { mistake.line == line }
+  }
+
+  keys = Set.of(worked.map(class => names.key(class)))
+  @by_scope.filter_map((scope, listed) => {
+    has_class_rate = @by_scope.has(Scope { shearer: none, class: scope.class })
+    if has_class_rate or keys.has(scope.class) { return none }
+
+    reason = "class {listed.class} has no class rate, and nobody holds a stand under it: "
+      + "is it misspelled?"
+    Mistake { line: listed.line, reason }
+  })
 }
 
 spec fn is_same_name(one: Text, other: Text) -> Bool { names.key(one) == names.key(other) }
@@ -221,6 +252,18 @@ fn collect(lines: [RateLine]) -> (Rates, List<Mistake>) {
     }
   }
 
+  // With no mistakes, the rates know each line whose class has own rates alone.
+  claim if result.1.is_empty() {
+    every line: Int {
+      every class: Text {
+        result.0.has_only_own_rate(line, class)
+          == (1 <= line <= lines.size
+            and scope_on(lines[line - 1])?.class == class
+            and not is_priced(lines, Scope { shearer: none, class }))
+      }
+    }
+  }
+
   var crew = Spellings(), classes = Spellings(), by_scope = Map<Scope, Listed>()
   var mistakes = List<Mistake>()
   for index, line in lines {
@@ -236,9 +279,9 @@ fn collect(lines: [RateLine]) -> (Rates, List<Mistake>) {
         and classes.has_key(each.class)
     }
 
-    invariant every earlier in lines[..index] {
-      if mistakes.is_empty() and scope_on(earlier) is some(each) {
-        by_scope.get(each)?.rate == earlier.price?.rate
+    invariant every at in 0..index {
+      if mistakes.is_empty() and scope_on(lines[at]) is some(each) {
+        by_scope.get(each)?.line == at + 1
       }
     }
 
@@ -258,7 +301,7 @@ fn collect(lines: [RateLine]) -> (Rates, List<Mistake>) {
       reason = second_rate_reason(line.shearer, price.class, first.line)
       mistakes.push(Mistake { line: index + 1, reason })
     } else {
-      by_scope[scope] = Listed { rate: price.rate, line: index + 1 }
+      by_scope[scope] = Listed { rate: price.rate, line: index + 1, class: price.class }
     }
   }
 

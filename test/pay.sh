@@ -35,6 +35,13 @@ code=0
 [ ! -s out ]
 [ "$(grep -c "^crowd: line .* isn't in the crew" err)" = 50000 ]
 
+# Only one of their classes is worked here.
+code=0
+head -n 1 crowd | "$PROGRAM" --pay crew > out 2> err || code=$?
+[ "$code" = 2 ]
+[ ! -s out ]
+[ "$(grep -c '^crew: line .* has no class rate' err)" = 49999 ]
+
 # They're all other names for Ana. Her one row is rounded once.
 awk 'BEGIN {
   print "class ewes: 0.25"
