@@ -26,3 +26,46 @@ test "Weiß and Weiss are two shearers, whose capitals are WEIẞ and WEISS" wit
       == "Shearer  Class  Head\nWeiss    ewes     21\nWeiß     ewes     34\n"
   })
 }
+
+// Ways of typing part of a name, each with the small letters that it stands for. Their codes are in
+// the order that FORMAT.md gives, with ß and the accented letters after z.
+const typings: List<(Text, Text)> = [
+  ("f", "f"),
+  ("I", "i"),
+  ("ﬁ", "fi"),
+  ("s", "s"),
+  ("S", "s"),
+  ("ſ", "s"),
+  ("t", "t"),
+  ("ﬆ", "st"),
+  ("Z", "z"),
+  ("ß", "ß"),
+  ("ẞ", "ß"),
+  ("ś", "ś"),
+  ("S\u{301}", "ś"),
+  ("s s", "s s"),
+  ("ß ß", "ß ß"),
+  ("ß s", "ß s"),
+  ("’", "'"),
+]
+
+test "names match just if they have the same letters, and sort by them" {
+  var spelled = List<(Text, Text)>()
+  for first in typings {
+    for second in typings + [("", "")] {
+      for third in typings + [("", "")] {
+        spelled.push((first.0 + second.0 + third.0, first.1 + second.1 + third.1))
+      }
+    }
+  }
+
+  spelled.sort_by(each => each.1[..])
+  for at in 1..spelled.size {
+    (one, other) = (spelled[at - 1], spelled[at])
+    if one.1 == other.1 {
+      expect key(one.0) == key(other.0)
+    } else {
+      expect key(one.0) < key(other.0)
+    }
+  }
+}
