@@ -1,10 +1,15 @@
 // Decides which spellings are the same shearer, or the same class.
 import unicode
 
-// Two spellings are one name if they have the same key.
+// Two spellings are one name if they have the same key, and names sort by their keys.
 pub fn key(name: Str) -> Text {
+  // name_key would turn ß into ss, so a colon stands in for it there. No name has a colon.
+  folded = unicode.name_key(name.replace("ß", ":").replace("ẞ", ":"))
   var plain = ""
-  for char in unicode.name_key(name).chars { plain.push_char(plain_punctuation(char)) }
+  for char in folded.chars {
+    plain.push_char(if char == ':' { 'ß' } else { plain_punctuation(char) })
+  }
+
   plain
 }
 
