@@ -69,3 +69,21 @@ test "names match just if they have the same letters, and sort by them" {
     }
   }
 }
+
+test "Stanďa is one shearer, with the accent joined or separate" with scenarios {
+  input = """
+    stand 1: reset, shearer Stan\u{10f}a, class ewes
+    stand 1: reads 3, shearer Ben
+    stand 1: reads 10, shearer Stand\u{30c}a
+    stand 1: reads 14
+    """
+  with_job(() => {
+    expect run_command("", input: input) == CommandResult {
+      stdout: "Shearer  Class  Head\nBen      ewes      7\nStan\u{10f}a   ewes      7\n",
+    }
+
+    name = each("Stan\u{10f}a", "Stand\u{30c}a")
+    write_file("rates.txt", "class ewes: 200\nshearer Ben\nshearer {name}, class ewes: 300\n")
+    expect pay("", input).stdout.contains("\n{name}   ewes      7  300.00  21.00\n")
+  })
+}
