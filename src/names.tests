@@ -1,5 +1,7 @@
+import unicode
 import server/scenarios { CommandResult, run_command, write_file }
 import ./job { pay, with_job }
+import ./line
 
 test "Weiß and Weiss are two shearers, whose capitals are WEIẞ and WEISS" with scenarios {
   input = """
@@ -86,4 +88,29 @@ test "Stanďa is one shearer, with the accent joined or separate" with scenarios
     write_file("rates.txt", "class ewes: 200\nshearer Ben\nshearer {name}, class ewes: 300\n")
     expect pay("", input).stdout.contains("\n{name}   ewes      7  300.00  21.00\n")
   })
+}
+
+// Returns none if the name is refused.
+fn parsed_key(name: Str) -> Text? {
+  parsed = line.parse_name("shearer {name}") catch _ { return none }
+  key(parsed)
+}
+
+// Puts each character that can be taken apart beside a keyword, and in place of its outer letters.
+test "a name is accepted and matched alike, whether its accents are joined or separate" {
+  word = each("stand", "reads", "shearer", "vacant", "class", "reset")
+  for code in 0x80..0x30000 {
+    char = Char.of(u32(code)) else continue
+    if unicode.nfd("{char}") == "{char}" { continue }
+
+    for joined in [
+      "{char}{word}",
+      "{word}{char}",
+      "{char}{word[1..]}",
+      "{word[..word.size - 1]}{char}a",
+      "{char}\u{301}",
+    ] {
+      expect parsed_key(unicode.nfd(joined)) == parsed_key(joined)
+    }
+  }
 }
