@@ -22,6 +22,8 @@ A sheet is a UTF-8 text file with one record on each line, in the order that thi
 - In a name, the apostrophes `` ' ‘ ’ ʻ ʼ ` ´ `` all count as one, and so do the hyphen, the dashes
   U+2010 to U+2015 and the minus sign. Any other difference, such as an accent, makes another name.
   The capital of `i` is taken to be `I`, so the Turkish `Işık` and `IŞIK` are two names.
+- An accent may be joined to its letter or typed as a separate character. The name is accepted and
+  matched alike either way.
 - In any name, `ß` is a letter of its own, whose capital is `ẞ`, and it sorts after `z`. So `Weiß` and
   `Weiss` are two names, and `WEISS` is Weiss. A ligature such as `ﬁ` matches its letters.
 - A NUMBER is made of the digits 0 to 9 alone, and is below 2^63.

@@ -24,6 +24,7 @@
     alone.
 11. Rates with no `also` line rename nobody, and what refuses a job does so with or without one.
 12. Writing a sheet's line twice in a row never turns a total into another number.
+13. A name is accepted and matched alike, whether its accents are joined or separate.
 
 ## Other rules
 - FORMAT.md has the rules of the sheet: its grammar, what refuses it, and what each problem withholds.
@@ -32,6 +33,8 @@
   day can go in a comment.
 - A name is printed as it was first spelled, less any invisible characters. Rows are in order of
   shearer and then class, ignoring capitals.
+- An accent that Unicode's composed form (NFC) leaves separate isn't a letter, so it ends a word when
+  a name is searched for `stand` and the other keywords.
 - A shearer who held a stand under a class and shore nothing has a row with 0.
 - A sheet with no shearers prints the table's heading alone, and exits with 0.
 - Lines that don't follow the grammar are reported first. Other mistakes show once those are mended.

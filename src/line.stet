@@ -112,7 +112,9 @@ fn parse_number(word: Str) -> Reading {
 pub fn parse_name(part: Str) -> Text {
   name = unicode.words(part)[1..].join(" ")
   if name.has(':') { fail unreadable("the name \"{name}\" has a colon in it") }
-  for word in unicode.split_where(name, char => not unicode.is_letter(char)) {
+
+  // A separate accent isn't a letter, so it's joined to its own first, or it would split a word.
+  for word in unicode.split_where(unicode.nfc(name), char => not unicode.is_letter(char)) {
     if keywords.has(word.lower_ascii()) {
       fail unreadable("the name \"{name}\" has the word \"{word}\" in it: is a comma missing?")
     }
