@@ -3,14 +3,15 @@ import unicode
 
 // Two spellings are one name if they have the same key, and names sort by their keys.
 pub fn key(name: Str) -> Text {
-  // name_key would turn ß into ss, so a colon stands in for it there. No name has a colon.
-  folded = unicode.name_key(name.replace("ß", ":").replace("ẞ", ":"))
   var plain = ""
-  for char in folded.chars {
-    plain.push_char(if char == ':' { 'ß' } else { plain_punctuation(char) })
-  }
-
+  for char in fold(name).chars { plain.push_char(plain_punctuation(char)) }
   plain
+}
+
+// name_key would turn ß into ss, so a colon stands in for it there. No name has a colon.
+fn fold(name: Str) -> Text {
+  if name.is_ascii() { return unicode.name_key(name) }
+  unicode.name_key(name.replace("ß", ":").replace("ẞ", ":")).replace(":", "ß")
 }
 
 // Keyboards and editors differ in which apostrophe or hyphen they give. U+02BB is the okina of
