@@ -1,10 +1,10 @@
 # Notes
 
 ## Open questions
-- **Are a shearer's names one person when a sheet is checked, too?** With `--pay` they're taken to be,
-  as rules 5 and 7 need. So Ana left on one stand and Annie on another refuses the job, and
-  `shearer Annie` on Ana's stand isn't a handover, and needs no reading. Without `--pay` they're still
-  two people, so a sheet can pass one way and not the other.
+- **May a doubled line release a total that was withheld?** Rule 12 is taken to be about totals that
+  have a number. If a stand ends on `reads 20, shearer Ben`, Ben's total is withheld for want of a
+  closing reading. Written twice, the copy is that reading, and he's given 0. None of the rules that
+  refuse a sheet covers this, so it's left as it is.
 
 ## Rules that must always hold
 1. Every sheep is credited once, to the shearer who held the stand, under the class being shorn
@@ -73,3 +73,7 @@ The owner has settled these:
 - A refused job still reports its other sheets' problems. Each sheet reports its mistakes if it has
   any, and otherwise its problems.
 - Somebody who isn't in the crew gets one message on each sheet, and none for a class with no rate.
+- With `--pay`, a shearer's names are one person when a sheet is checked too, and without it they're
+  two. So a sheet can pass one way and not the other.
+- The rules for a doubled reset, a stand's only line and a stray own rate are enough. The slips that
+  they miss are in README.md.

@@ -47,6 +47,17 @@ them:
 - The loss of a change of class. The sheep then count under the class before.
 - A misspelled name, which is another shearer or class, with rows of its own. `--pay` does notice
   it, unless the rates have that name too.
+- An old figure that's copied into the next run after a reset. `reads 40, reset`, `run 2`, `reads 40`
+  counts those 40 sheep twice. A doubled reset is only refused within one run, with no other line
+  about its stand between.
+- A line that's put on another stand that's in use, or on a mistyped stand that has another line. A
+  stray line is only refused if it's its stand's only one.
+- With `--pay`, an own rate that's put under the wrong shearer, or under another real class. It's only
+  refused if its class has no class rate, and nobody worked it.
+
+Such slips can leave a wrong number beside withheld ones too. If a line on the wrong stand makes a drop
+at one stand, the other's totals may still be given, and be wrong. So on a sheet with a problem, a
+total that's given isn't always safe to pay.
 
 ## The pay for a job
 
