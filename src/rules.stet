@@ -332,25 +332,6 @@ pub spec fn is_stray(entries: [Entry], at: Int) -> Bool {
 pub proof fn lone_line_is_noticed(written: Sheet, at: Int) {
   require is_alone(written.entries, at)
   claim is_mistaken(written.entries, at) or is_unclosed(written, written.entries[at].record.stand)
-
-  if not is_stray(written.entries, at) {
-    lone_line_decides_its_stand(written.entries, at, at)
-    lone_line_decides_its_stand(written.entries, at, written.entries.size)
-  }
-}
-
-proof fn lone_line_decides_its_stand(entries: [Entry], at: Int, size: Int) {
-  require is_alone(entries, at) and not is_stray(entries, at) and 0 <= size <= entries.size
-  claim (shearer_on(entries[..size], entries[at].record.stand) is not none) == (size > at)
-  claim if size > at {
-    stand = entries[at].record.stand
-    class_on(entries[..size], stand) == class_on(entries[..at + 1], stand)
-      and changed_line(entries[..size], stand) == entries[at].line
-  }
-
-  decreases size
-
-  if size > 0 { lone_line_decides_its_stand(entries, at, size - 1) }
 }
 
 pub spec fn is_mistaken(entries: [Entry], at: Int) -> Bool {
