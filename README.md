@@ -50,6 +50,7 @@ them:
 - An old figure that's copied into the next run after a reset. `reads 40, reset`, `run 2`, `reads 40`
   counts those 40 sheep twice. A doubled reset is only refused within one run, with no other line
   about its stand between.
+- A copy of a stand's last handover. It counts as the closing reading, so the newcomer gets 0.
 - A line that's put on another stand that's in use, or on a mistyped stand that has another line. A
   stray line is only refused if it's its stand's only one.
 - With `--pay`, an own rate that's put under the wrong shearer, or under another real class. It's only
@@ -93,8 +94,9 @@ called `-`.
 - Problems are reported sheet by sheet, and a message about a line begins with its file's name, as in
   `mon.txt: line 4:`.
 - A file that can't be read, a refused sheet or any of [a job's mistakes](FORMAT.md#a-job) refuses
-  the whole job, with no table and exit code 2. Mistakes in RATES are reported first, and once it's
-  sound, every sheet at fault. Last comes any own rate for a class that has no class rate and that
+  the whole job, with no table and exit code 2. All the mistakes in RATES are reported first, and no
+  sheet is read until it's sound. Then every sheet at fault is reported.
+  Last comes any own rate for a class that has no class rate and that
   nobody worked. The other exit codes are as above.
 
 A second copy of a day is only noticed if it has the same name or exactly the same bytes. One with
