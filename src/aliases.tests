@@ -145,6 +145,45 @@ test "a shearer can't be left on two stands under two names" with scenarios {
   expect_pay(ana_rates, sheet, refusal("sheets", [message]))
 }
 
+test "nor can they work two stands to the end of the sheet" with scenarios {
+  sheet = """
+    run 1
+    stand 1: reads 0, shearer Ana, class ewes
+    stand 2: reads 0, shearer Annie, class ewes
+    stand 1: reads 50
+    stand 2: reads 40
+
+    """
+  message = "-: line 3: Ana takes stand 2 but is left on stand 1 too: the next line about either "
+    + "stand must hand over or vacate stand 1 before the next run starts"
+  expect_pay("class ewes: 200\nshearer Ana, also Annie\n", sheet, refusal("sheets", [message]))
+}
+
+test "a rise at a vacant stand holds up no pay for another, under either name" with scenarios {
+  sheet = """
+    stand 1: reset, shearer Annie, class ewes
+    stand 2: reads 4, class wethers
+    stand 1: shearer Ana
+    stand 1: reads 67
+    stand 2: reads 6
+
+    """
+  stdout = """
+    Shearer  Class  Head    Rate     Pay
+    Ana      ewes     67  245.50  164.49
+    Ana      all:     67          164.49
+    all:     ewes     67          164.49
+    all:     all:     67          164.49
+
+    """
+  stderr = "mon.txt: line 5: stand 2 rises from 4 (line 2) to 6 while vacant\n"
+  with_job(() => {
+    write_file("rates.txt", "class ewes: 245.50\nshearer Ana, also Annie\n")
+    write_file("mon.txt", sheet)
+    expect pay("mon.txt") == CommandResult { exit_code: 1, stdout, stderr }
+  })
+}
+
 test "a change of name isn't a handover, so it needs no reading on its line or after it"
     with scenarios {
   sheet = """

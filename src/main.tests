@@ -1,5 +1,5 @@
 // These tests run the real main on a simulated machine.
-import server/scenarios { CommandResult, run_command }
+import server/scenarios { CommandResult, run_command, write_file }
 
 const day_sheet: Str = embed "../examples/day.txt"
 
@@ -62,6 +62,73 @@ test "each kind of problem is pointed to, and the other totals are printed" with
   })
 }
 
+test "a total that several problems withhold gives each one's line" with scenarios {
+  input = """
+    run 1
+    stand 1: reads 100, shearer Ana, class ewes
+    stand 2: reset, shearer Cy, class lambs
+    stand 1: reads 190, shearer Ben
+    stand 1: reads 175
+    stand 2: reads 44, class rams
+    stand 2: reset
+    stand 1: class lambs
+    stand 1: reads 210
+    stand 2: reads 6
+
+    """
+  stdout = """
+    Shearer  Class      Head
+    Ana      ewes   withheld  see line 5
+    Ben      ewes   withheld  see lines 5, 8
+    Ben      lambs  withheld  see lines 5, 8
+    Cy       lambs        44
+    Cy       rams   withheld  see line 7
+
+    """
+  with_tool(() => {
+    write_file("day.txt", input)
+    ran = run_command("day.txt")
+    expect (ran.exit_code, ran.stdout) == (1, stdout)
+    expect ran.stderr.contains("line 5: stand 1 drops from 190 (line 4) to 175")
+  })
+}
+
+test "a vacant rise across runs, and a stand that's unread in the last run" with scenarios {
+  input = """
+    run 1
+    stand 1: reads 0, shearer Ana, class ewes
+    stand 2: reads 0, shearer Dee, class ewes
+    stand 1: reads 20, shearer Ben
+    stand 1: reads 30, vacant
+    stand 2: reads 33
+    run 2
+    stand 1: reads 35, shearer Cy
+    stand 1: reads 50
+
+    """
+  stdout = """
+    Shearer  Class      Head
+    Ana      ewes         20
+    Ben      ewes   withheld  see line 8
+    Cy       ewes   withheld  see line 8
+    Dee      ewes   withheld  see line 7
+
+    """
+  with_tool(() => {
+    ran = run_command("-", input: input)
+    expect (ran.exit_code, ran.stdout) == (1, stdout)
+    expect ran.stderr.contains("line 7: stand 2 is held but has no reading")
+  })
+}
+
+test "a copy of a stand's last handover is its closing reading" with scenarios {
+  input = "stand 1: reset, shearer Ana, class ewes\n" + "stand 1: reads 20, shearer Ben\n".repeat(2)
+  stdout = "Shearer  Class  Head\nAna      ewes     20\nBen      ewes      0\n"
+  with_tool(() => {
+    expect run_command("", input: input) == CommandResult { stdout }
+  })
+}
+
 test "a sheet with a mistake has no totals" with scenarios {
   refusal = "tally: no totals can be given until the sheet is mended\n"
   with_tool(() => {
@@ -107,8 +174,11 @@ test "a curly apostrophe doesn't make a second shearer" with scenarios {
 
 test "a second sheet is refused, and not ignored" with scenarios {
   with_tool(() => {
-    ran = run_command("day.txt day.txt")
+    write_file("mon.txt", "stand 1: reset, shearer Ana, class ewes\nstand 1: reads 20\n")
+    write_file("tue.txt", "stand 1: reset, shearer Ana, class ewes\nstand 1: reads 30\n")
+    ran = run_command(each("day.txt day.txt", "mon.txt tue.txt"))
     expect (ran.exit_code, ran.stdout) == (2, "")
+    expect ran.stderr.contains("too many arguments")
   })
 }
 

@@ -114,3 +114,33 @@ test "a name is accepted and matched alike, whether its accents are joined or se
     }
   }
 }
+
+test "a sheet that's typed in many ways has one row for each name, with É after Z" with scenarios {
+  lines = [
+    "\u{feff}RUN 1",
+    "stand 1:\treads 007, shearer Émile, class 2-tooths",
+    "stand 2: reset to 5, shearer Zed, class 2\u{2013}Tooths",
+    "stand 1: reads 47, shearer Ze\u{200b}d",
+    "stand 2: reads 35, shearer ÉMILE",
+    "stand 01: reads 59",
+    "stand 2: reads 44",
+  ]
+  stdout = "Shearer  Class     Head\nZed      2-tooths    42\nÉmile    2-tooths    49\n"
+  with_job(() => {
+    expect run_command("", input: lines.join("\r\n")) == CommandResult { stdout }
+  })
+}
+
+test "a keyword in a name refuses the sheet" with scenarios {
+  input = """
+    stand 1: reset, shearer Ana, class ewes
+    stand 1: reads 20, shearer Ben class lambs
+    stand 1: reads 45
+
+    """
+  with_job(() => {
+    ran = run_command("", input: input)
+    expect (ran.exit_code, ran.stdout) == (2, "")
+    expect ran.stderr.contains("is a comma missing?")
+  })
+}
