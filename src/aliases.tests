@@ -1,13 +1,13 @@
 // Runs the real `tally --pay` on jobs where a shearer goes by another name.
 import server/scenarios { CommandResult, write_file }
-import ./job { pay, refusal, with_job }
+import ./tool { refused_job, run_pay, with_tool }
 
 const ana_rates = "class ewes: 200\nshearer Ana, also Annie\nshearer Ben\n"
 
 fn expect_pay(rates: Str, sheet: Str, expected: CommandResult) {
-  with_job(() => {
+  with_tool(() => {
     write_file("rates.txt", rates)
-    expect pay("", sheet) == expected
+    expect run_pay("", sheet) == expected
   })
 }
 
@@ -20,11 +20,11 @@ test "sheep under another name go in the shearer's row, which is rounded once" w
     all:     all:     98          240.59
 
     """
-  with_job(() => {
+  with_tool(() => {
     write_file("rates.txt", "class ewes: 245.50\nshearer Ana, also Annie\n")
     write_file("mon.txt", "run 1\nstand 1: reads 0, shearer Ana, class ewes\nstand 1: reads 67\n")
     write_file("tue.txt", "run 1\nstand 1: reads 0, shearer Annie, class ewes\nstand 1: reads 31\n")
-    expect pay("mon.txt tue.txt") == CommandResult { stdout }
+    expect run_pay("mon.txt tue.txt") == CommandResult { stdout }
   })
 }
 
@@ -88,11 +88,11 @@ test "a total that's withheld under another name withholds the shearer's row" wi
     tue.txt: line 4: stand 1 drops from 60 (line 2) to 16 with no reset noted; withheld: Annie (ewes)
 
     """
-  with_job(() => {
+  with_tool(() => {
     write_file("rates.txt", ana_rates)
     write_file("mon.txt", "run 1\nstand 1: reads 0, shearer Ana, class ewes\nstand 1: reads 50\n")
     write_file("tue.txt", tuesday)
-    expect pay("mon.txt tue.txt") == CommandResult { exit_code: 1, stdout, stderr }
+    expect run_pay("mon.txt tue.txt") == CommandResult { exit_code: 1, stdout, stderr }
   })
 }
 
@@ -128,7 +128,7 @@ test "a class is never renamed, and a name may have the word also" with scenario
 test "a name that's neither in the crew nor given by also refuses the job" with scenarios {
   sheet = "run 1\nstand 1: reads 0, shearer Anna, class ewes\nstand 1: reads 50\n"
   message = "-: line 2: Anna holds a stand but isn't in the crew"
-  expect_pay(ana_rates, sheet, refusal("sheets", [message]))
+  expect_pay(ana_rates, sheet, refused_job("sheets", [message]))
 }
 
 test "a shearer can't be left on two stands under two names" with scenarios {
@@ -142,7 +142,7 @@ test "a shearer can't be left on two stands under two names" with scenarios {
     """
   message = "-: line 2: Ana takes stand 2 but is left on stand 1 too: the next line about either "
     + "stand must hand over or vacate stand 1 before the next run starts"
-  expect_pay(ana_rates, sheet, refusal("sheets", [message]))
+  expect_pay(ana_rates, sheet, refused_job("sheets", [message]))
 }
 
 test "nor can they work two stands to the end of the sheet" with scenarios {
@@ -156,7 +156,7 @@ test "nor can they work two stands to the end of the sheet" with scenarios {
     """
   message = "-: line 3: Ana takes stand 2 but is left on stand 1 too: the next line about either "
     + "stand must hand over or vacate stand 1 before the next run starts"
-  expect_pay("class ewes: 200\nshearer Ana, also Annie\n", sheet, refusal("sheets", [message]))
+  expect_pay("class ewes: 200\nshearer Ana, also Annie\n", sheet, refused_job("sheets", [message]))
 }
 
 test "a rise at a vacant stand holds up no pay for another, under either name" with scenarios {
@@ -177,10 +177,10 @@ test "a rise at a vacant stand holds up no pay for another, under either name" w
 
     """
   stderr = "mon.txt: line 5: stand 2 rises from 4 (line 2) to 6 while vacant\n"
-  with_job(() => {
+  with_tool(() => {
     write_file("rates.txt", "class ewes: 245.50\nshearer Ana, also Annie\n")
     write_file("mon.txt", sheet)
-    expect pay("mon.txt") == CommandResult { exit_code: 1, stdout, stderr }
+    expect run_pay("mon.txt") == CommandResult { exit_code: 1, stdout, stderr }
   })
 }
 
@@ -209,9 +209,9 @@ test "a change of name doesn't make a doubled reset a real repeat" with scenario
     stand 1: reads 50, reset
     stand 1: reads 50, reset, shearer Annie
     """
-  with_job(() => {
+  with_tool(() => {
     write_file("rates.txt", ana_rates)
-    expect pay("", sheet).stderr.starts_with("-: line 3: stand 1 repeats the reading and reset")
+    expect run_pay("", sheet).stderr.starts_with("-: line 3: stand 1 repeats the reading and reset")
   })
 }
 
@@ -240,7 +240,7 @@ test "a sheet that withholds a row under two names is named once" with scenarios
 
 test "a missing rate is reported once, whichever names the shearer goes by" with scenarios {
   sheet = "stand 1: reads 0, shearer Annie, class rams\nstand 1: reads 4, shearer Ana\n"
-  expect_pay(ana_rates, sheet, refusal("sheets", ["-: line 1: Annie has no rate for rams"]))
+  expect_pay(ana_rates, sheet, refused_job("sheets", ["-: line 1: Annie has no rate for rams"]))
 }
 
 test "a name that's taken, or two on one line, refuses the job" with scenarios {
@@ -255,10 +255,10 @@ test "a name that's taken, or two on one line, refuses the job" with scenarios {
     ),
     ("shearer Ana, also Annie, also Nan", "line 2: expected a line like"),
   )
-  with_job(() => {
+  with_tool(() => {
     write_file("rates.txt", "class ewes: 200\n{lines}\n")
     write_file("mon.txt", "run 1\nstand 1: reads 0, shearer Ana, class ewes\nstand 1: reads 50\n")
-    ran = pay("mon.txt")
+    ran = run_pay("mon.txt")
     expect (ran.exit_code, ran.stdout, ran.stderr.lines().size) == (2, "", 2)
     expect ran.stderr.starts_with("rates.txt: {message}")
   })
@@ -284,15 +284,16 @@ fn line_text(line: Line, at: Int) -> Text {
 test "any sheet is paid, withheld or refused as if it had been altered to the crew's names" (
   drawn: List<Line>,
 ) with scenarios {
-  with_job(() => {
+  with_tool(() => {
     write_file("rates.txt", "{ana_rates}shearer Ana, also Nan\nshearer Ben, also Blue")
 
     // So that no drawn line is its stand's only one.
     var sheet = "stand 1: vacant\nstand 2: vacant\n"
     for at, line in drawn.first_items(10) {
       sheet.add("{line_text(line, at)}\n")
-      ran = pay("", sheet)
-      altered = pay("", sheet.replace("annie", "ana").replace("nan", "ana").replace("blue", "ben"))
+      ran = run_pay("", sheet)
+      altered =
+        run_pay("", sheet.replace("annie", "ana").replace("nan", "ana").replace("blue", "ben"))
       expect (ran.exit_code, ran.stdout) == (altered.exit_code, altered.stdout)
       expect ran.stderr.lines().size == altered.stderr.lines().size
     }

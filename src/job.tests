@@ -1,43 +1,6 @@
 // These tests run the real `tally --pay` on a simulated machine.
 import server/scenarios { CommandResult, run_command, write_file }
-import ./main
-
-const rates: Str = embed "../examples/rates.txt"
-
-const monday = """
-  run 1
-  stand 1: reads 120, shearer Ana, class ewes
-  stand 2: reset, shearer Ben, class ewes
-  stand 1: reads 163, shearer Ben
-  stand 2: reads 48, shearer Ana
-  stand 1: reads 190
-  stand 2: reads 72
-
-  """
-
-const tuesday = """
-  run 1
-  stand 1: reads 0, shearer ANA, class Ewes
-  stand 2: reads 10, shearer ben, class lambs
-  stand 1: reads 31, reset, class rams
-  stand 1: reads 12
-  stand 2: reads 98
-
-  """
-
-pub fn with_job(scene: fn()) {
-  files = [("rates.txt", rates.bytes), ("mon.txt", monday.bytes), ("tue.txt", tuesday.bytes)]
-  scenarios.run(main.main, autostart: false, files: files, scene)
-}
-
-pub fn pay(sheets: Str, input: Str = "") -> CommandResult {
-  run_command("--pay rates.txt {sheets}", input: input)
-}
-
-pub fn refusal(what: Str, messages: [Str]) -> CommandResult {
-  last = "tally: no pay can be worked out until the {what} are mended"
-  CommandResult { exit_code: 2, stderr: "{messages.join("\n")}\n{last}\n" }
-}
+import ./tool { monday, refused_job, run_pay, with_tool }
 
 test "a job's days are added up and paid, in either order" with scenarios {
   stdout = """
@@ -54,9 +17,9 @@ test "a job's days are added up and paid, in either order" with scenarios {
     all:     all:    273          679.75
 
     """
-  with_job(() => {
-    expect pay("tue.txt mon.txt") == CommandResult { stdout }
-    expect pay("mon.txt tue.txt") == CommandResult { stdout }
+  with_tool(() => {
+    expect run_pay("tue.txt mon.txt") == CommandResult { stdout }
+    expect run_pay("mon.txt tue.txt") == CommandResult { stdout }
   })
 }
 
@@ -104,11 +67,11 @@ test "names match across files, and each row is rounded once" with scenarios {
     all:     all:        8          11.78
 
     """
-  with_job(() => {
+  with_tool(() => {
     write_file("rates.txt", own_rates)
     write_file("mon.txt", first)
     write_file("wed.txt", third)
-    expect pay("mon.txt - wed.txt", second) == CommandResult { stdout }
+    expect run_pay("mon.txt - wed.txt", second) == CommandResult { stdout }
   })
 }
 
@@ -141,10 +104,10 @@ test "problems are reported sheet by sheet, and a withheld row names its sheets"
     mon.txt: line 4: stand 1 changes hands with no reading on this line; withheld: Ana (ewes), Ben (ewes)
 
     """
-  with_job(() => {
+  with_tool(() => {
     write_file("wed.txt", wednesday)
     write_file("mon.txt", monday.replace("reads 163, ", ""))
-    expect pay("wed.txt tue.txt mon.txt") == CommandResult { exit_code: 1, stdout, stderr }
+    expect run_pay("wed.txt tue.txt mon.txt") == CommandResult { exit_code: 1, stdout, stderr }
   })
 }
 
@@ -153,13 +116,13 @@ test "a job on which nobody shore has just its sum, even with a rise at a vacant
   wet = "# rained off\nrun 1\nstand 1: reads 4, class wethers\n"
   stdout = "Shearer  Class  Head  Rate   Pay\nall:     all:      0        0.00\n"
   stderr = "-: line 4: stand 1 rises from 4 (line 3) to 6 while vacant\n"
-  with_job(() => {
+  with_tool(() => {
     write_file("wet.txt", wet)
-    ran = pay("wet.txt")
+    ran = run_pay("wet.txt")
     expect (ran.exit_code, ran.stdout) == (2, "")
     expect ran.stderr.starts_with("wet.txt: line 3: stand 1 has no other line")
-    expect pay("", "{wet}stand 1: reads 4") == CommandResult { stdout }
-    expect pay("", "{wet}stand 1: reads 6") == CommandResult { exit_code: 1, stdout, stderr }
+    expect run_pay("", "{wet}stand 1: reads 4") == CommandResult { stdout }
+    expect run_pay("", "{wet}stand 1: reads 6") == CommandResult { exit_code: 1, stdout, stderr }
   })
 }
 
@@ -172,10 +135,10 @@ test "a shearer who isn't in the crew refuses the job" with scenarios {
     stand 2: reads 0, vacant
 
     """
-  with_job(() => {
+  with_tool(() => {
     write_file("tue.txt", slipped)
-    expect pay("mon.txt tue.txt")
-      == refusal("sheets", ["tue.txt: line 4: Anna holds a stand but isn't in the crew"])
+    expect run_pay("mon.txt tue.txt")
+      == refused_job("sheets", ["tue.txt: line 4: Anna holds a stand but isn't in the crew"])
   })
 }
 
@@ -186,16 +149,16 @@ test "a class with only somebody else's rate refuses the job" with scenarios {
     stand 1: reads 34
 
     """
-  with_job(() => {
+  with_tool(() => {
     write_file("rates.txt", "class ewes: 245.50\nshearer Ana\nshearer Ben, class rams: 500\n")
-    expect pay("", input) == refusal("sheets", ["-: line 2: Ana has no rate for rams"])
+    expect run_pay("", input) == refused_job("sheets", ["-: line 2: Ana has no rate for rams"])
   })
 }
 
 test "a slip in the class of a shearer's own rate refuses the job" with scenarios {
-  with_job(() => {
+  with_tool(() => {
     write_file("rates.txt", "class ewes: 245.50\nshearer Ben, class ewe: 260\n")
-    ran = pay("", "stand 1: reset, shearer Ben, class ewes\nstand 1: reads 100\n")
+    ran = run_pay("", "stand 1: reset, shearer Ben, class ewes\nstand 1: reads 100\n")
     expect (ran.exit_code, ran.stdout) == (2, "")
     expect ran.stderr.starts_with("rates.txt: line 2: ")
   })
@@ -221,17 +184,17 @@ test "an own rate may go unused, if its class has a rate or is worked on any she
     all:     all:    105          269.50
 
     """
-  with_job(() => {
+  with_tool(() => {
     write_file("rates.txt", own_rates)
     write_file("mon.txt", "stand 1: reset, shearer Ben, class ewes\nstand 1: reads 100\n")
     write_file("wet.txt", "# rained off\nrun 1\n")
     write_file("wed.txt", "stand 1: reset, shearer Cy, class rams\nstand 1: reads 5\n")
-    expect pay("mon.txt wet.txt wed.txt") == CommandResult { stdout }
+    expect run_pay("mon.txt wet.txt wed.txt") == CommandResult { stdout }
 
     // It's enough to hold the stand, with a total that's 0 or withheld.
     opening = "stand 1: reset, shearer Cy, class RAMS\n"
-    expect pay("- mon.txt", "{opening}stand 1: reads 0").exit_code == 0
-    expect pay("- mon.txt", opening).exit_code == 1
+    expect run_pay("- mon.txt", "{opening}stand 1: reads 0").exit_code == 0
+    expect run_pay("- mon.txt", opening).exit_code == 1
   })
 }
 
@@ -246,9 +209,9 @@ test "each stray own rate is reported after the sheets' problems, if nothing els
     """
   spare = "stand 3: reads 0, class rams\nstand 3: reads 2"
   reason = "has no class rate, and nobody holds a stand under it: is it misspelled?"
-  with_job(() => {
+  with_tool(() => {
     write_file("rates.txt", own_rates + each("", "shearer Ana, also Annie"))
-    expect pay("mon.txt -", spare) == refusal("rates", [
+    expect run_pay("mon.txt -", spare) == refused_job("rates", [
       "-: line 2: stand 3 rises from 0 (line 1) to 2 while vacant",
       "rates.txt: line 1: class ewe {reason}",
       "rates.txt: line 3: class rams {reason}",
@@ -256,27 +219,27 @@ test "each stray own rate is reported after the sheets' problems, if nothing els
     ])
 
     for sheets in ["mon.txt missing.txt", "mon.txt mon.txt", "mon.txt tue.txt", "mon.txt -"] {
-      ran = pay(sheets, "nonsense")
+      ran = run_pay(sheets, "nonsense")
       expect ran.exit_code == 2 and not ran.stderr.contains("rates.txt")
     }
   })
 }
 
 test "what's wrong with the rates is reported first" with scenarios {
-  with_job(() => {
+  with_tool(() => {
     write_file("rates.txt", "class ewes: 245.50\nshearer Ana\nshearer Ben\nclass EWES: 245.50\n")
-    expected = refusal("rates", ["rates.txt: line 4: class EWES already has a rate, on line 1"])
-    expect pay("mon.txt") == expected
-    expect pay("missing.txt -", "nonsense") == expected
+    expected = refused_job("rates", ["rates.txt: line 4: class EWES already has a rate, on line 1"])
+    expect run_pay("mon.txt") == expected
+    expect run_pay("missing.txt -", "nonsense") == expected
     expect run_command("--pay x missing.txt")
-      == refusal("rates", [`tally: "x": no such file or folder`])
+      == refused_job("rates", [`tally: "x": no such file or folder`])
   })
 }
 
 test "every sheet at fault is reported, and no class carries over" with scenarios {
-  with_job(() => {
+  with_tool(() => {
     write_file("day 3.txt", "stand 1: reads 190, shearer Ana")
-    expect pay("x mon.txt './day 3.txt' -", "\nstand 1: reads 9o") == refusal("sheets", [
+    expect run_pay("x mon.txt './day 3.txt' -", "\nstand 1: reads 9o") == refused_job("sheets", [
       `tally: "x": no such file or folder`,
       `./day 3.txt: line 1: Ana takes stand 1, which has no class yet: add one, as in ", class ewes"`,
       `-: line 2: expected a number in plain digits, but found "9o"`,
@@ -286,33 +249,33 @@ test "every sheet at fault is reported, and no class carries over" with scenario
 
 test "two sheets with the same bytes refuse the job, even empty ones" with scenarios {
   twice = "have the same bytes, so a day would be paid twice"
-  with_job(() => {
+  with_tool(() => {
     write_file("copy.txt", monday)
     write_file("empty.txt", "")
-    expect pay("mon.txt tue.txt copy.txt")
-      == refusal("sheets", ["tally: mon.txt and copy.txt {twice}"])
-    expect pay("empty.txt -") == refusal("sheets", ["tally: empty.txt and - {twice}"])
-    expect pay("- mon.txt ./mon.txt", monday)
-      == refusal("sheets", ["tally: - and mon.txt {twice}", "tally: - and ./mon.txt {twice}"])
-    expect pay("mon.txt -", "{monday}# Wednesday went just the same.").exit_code == 0
+    expect run_pay("mon.txt tue.txt copy.txt")
+      == refused_job("sheets", ["tally: mon.txt and copy.txt {twice}"])
+    expect run_pay("empty.txt -") == refused_job("sheets", ["tally: empty.txt and - {twice}"])
+    expect run_pay("- mon.txt ./mon.txt", monday)
+      == refused_job("sheets", ["tally: - and mon.txt {twice}", "tally: - and ./mon.txt {twice}"])
+    expect run_pay("mon.txt -", "{monday}# Wednesday went just the same.").exit_code == 0
   })
 }
 
 test "two sheets with the same name refuse the job" with scenarios {
   name = each("mon.txt", "-")
   message = "tally: {name} and {name} have the same name, so a day would be paid twice"
-  with_job(() => {
-    expect pay("{name} tue.txt {name}", monday) == refusal("sheets", [message])
+  with_tool(() => {
+    expect run_pay("{name} tue.txt {name}", monday) == refused_job("sheets", [message])
   })
 }
 
 test "a copy is still checked, and a refused job's other sheets report their problems"
     with scenarios {
   slipped = "stand 1: reads 0, shearer Anna, class ewes"
-  with_job(() => {
+  with_tool(() => {
     write_file("mon.txt", slipped)
     write_file("tue.txt", slipped)
-    expect pay("mon.txt tue.txt -", slipped.replace("Anna", "Ana")) == refusal("sheets", [
+    expect run_pay("mon.txt tue.txt -", slipped.replace("Anna", "Ana")) == refused_job("sheets", [
       "mon.txt: line 1: Anna holds a stand but isn't in the crew",
       "tally: mon.txt and tue.txt have the same bytes, so a day would be paid twice",
       "tue.txt: line 1: Anna holds a stand but isn't in the crew",
@@ -322,7 +285,7 @@ test "a copy is still checked, and a refused job's other sheets report their pro
 }
 
 test "--pay takes one file" with scenarios {
-  with_job(() => {
+  with_tool(() => {
     for arguments in ["--pay", "--pay - mon.txt", "--pay rates.txt --pay rates.txt mon.txt"] {
       ran = run_command(arguments)
       expect (ran.exit_code, ran.stdout) == (2, "")

@@ -2,7 +2,7 @@
 import sim
 import unicode
 import server/scenarios { run_command }
-import ./printout
+import ./tool { example_day, with_tool }
 
 // Returns the characters that Unicode lists as invisible, in their ranges. Those that change the
 // direction of text do show, and are refused as control characters.
@@ -24,8 +24,6 @@ fn invisible_ranges() -> List<List<Char>> {
 
 const invisible: List<List<Char>> = invisible_ranges()
 
-const day: Str = embed "../examples/day.txt"
-
 // These leave the day sound, give it a drop, leave Ana on two stands, forget a comma, and leave out
 // a name.
 const last_lines: List<Text> = [
@@ -40,7 +38,7 @@ data Insertion { place: u16, range: u8, char: u16 }
 
 test "invisible characters change nothing that's printed" (insertions: List<Insertion>)
     with scenarios {
-  plain = day + each(last_lines)
+  plain = example_day + each(last_lines)
   var chars = plain.char_list()
   for insertion in insertions {
     range = invisible[Int(insertion.range) % invisible.size]
@@ -48,18 +46,18 @@ test "invisible characters change nothing that's printed" (insertions: List<Inse
   }
 
   padded = chars.map(char => "{char}").join("")
-  printout.with_tool(() => {
+  with_tool(() => {
     expect run_command("", input: padded) == run_command("", input: plain)
   })
 }
 
 test "nor does one at any place in the last line" with scenarios {
   last = each(last_lines)
-  printout.with_tool(() => {
-    plain = run_command("", input: day + last)
+  with_tool(() => {
+    plain = run_command("", input: example_day + last)
     for at in 0..=last.size {
       char = invisible[at % invisible.size][0]
-      expect run_command("", input: "{day}{last[..at]}{char}{last[at..]}") == plain
+      expect run_command("", input: "{example_day}{last[..at]}{char}{last[at..]}") == plain
     }
   })
 }
@@ -84,12 +82,12 @@ fn retyped(text: Str, pick: fn(Int) -> Int) -> Text {
 }
 
 test "how apostrophes and hyphens are typed changes no total and no message" with scenarios {
-  plain = (day + each(last_lines))
+  plain = (example_day + each(last_lines))
     .replace("Ana", "'Ana-Mele O'Neil")
     .replace("Ben", "Ana-Mele ONeil")
     .replace("ewes", "2-tooths")
   typed = retyped(plain, ways => Sim.below(ways))
-  printout.with_tool(() => {
+  with_tool(() => {
     expected = run_command("", input: plain)
     ran = run_command("", input: typed)
     expect retyped(ran.stdout, _ => 0) == expected.stdout

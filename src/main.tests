@@ -1,7 +1,6 @@
 // These tests run the real main on a simulated machine.
 import server/scenarios { CommandResult, run_command, write_file }
-
-const day_sheet: Str = embed "../examples/day.txt"
+import ./tool { example_day, with_tool }
 
 const day_report = """
   Shearer  Class  Head
@@ -13,15 +12,11 @@ const day_report = """
 
   """
 
-fn with_tool(scene: fn()) {
-  scenarios.run(main, autostart: false, files: [("day.txt", day_sheet)], scene)
-}
-
 test "a sound sheet, from a file or standard input" with scenarios {
   with_tool(() => {
     expect run_command("day.txt") == CommandResult { stdout: day_report }
-    expect run_command("", input: day_sheet) == CommandResult { stdout: day_report }
-    expect run_command("-", input: day_sheet) == CommandResult { stdout: day_report }
+    expect run_command("", input: example_day) == CommandResult { stdout: day_report }
+    expect run_command("-", input: example_day) == CommandResult { stdout: day_report }
     expect run_command("", input: "") == CommandResult { stdout: "Shearer  Class  Head\n" }
   })
 }
@@ -132,12 +127,12 @@ test "a copy of a stand's last handover is its closing reading" with scenarios {
 test "a sheet with a mistake has no totals" with scenarios {
   refusal = "tally: no totals can be given until the sheet is mended\n"
   with_tool(() => {
-    expect run_command("", input: "{day_sheet}stand 1: reads 9o") == CommandResult {
+    expect run_command("", input: "{example_day}stand 1: reads 9o") == CommandResult {
       exit_code: 2,
       stderr: "line 15: expected a number in plain digits, but found \"9o\"\n{refusal}",
     }
 
-    expect run_command("", input: "{day_sheet}stand 1: reads 88, shearer Ana") == CommandResult {
+    expect run_command("", input: "{example_day}stand 1: reads 88, shearer Ana") == CommandResult {
       exit_code: 2,
       stderr: "line 15: Ana takes stand 1 but is left on stand 2 too: "
         + "the next line about either stand must hand over or vacate stand 2 "

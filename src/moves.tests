@@ -1,15 +1,16 @@
 // Runs the real command on sheets where a move is made near the start of a run.
 import server/scenarios { CommandResult, run_command }
 import ./printout
+import ./tool { with_tool }
 
 fn expect_left_on_two(input: Str, line: Int, shearer: Str, from: Int, to: Int) {
   error = "line {line}: {shearer} takes stand {to} but is left on stand {from} too: the next line "
     + "about either stand must hand over or vacate stand {from} before the next run starts"
-  printout.with_tool(() => { expect printout.of(input) == :refusal([error]) })
+  with_tool(() => { expect printout.of(input) == :refusal([error]) })
 }
 
 fn expect_table(input: Str, stdout: Str) {
-  printout.with_tool(() => {
+  with_tool(() => {
     expect run_command("", input: input) == CommandResult { stdout }
   })
 }
@@ -163,7 +164,7 @@ test "runs refuse a sheet if somebody holds two stands at one, and otherwise cha
 ) with scenarios {
   var lines: List<Line> = [:handover(1, :ana), :handover(2, :ben)]
   lines.extend(drawn.first_items(10))
-  printout.with_tool(
+  with_tool(
     () => for at in 0..=lines.size {
       var with_run = copy lines
       with_run.insert(at, :run(number))

@@ -1,7 +1,7 @@
 import unicode
 import server/scenarios { CommandResult, run_command, write_file }
-import ./job { pay, with_job }
 import ./line
+import ./tool { run_pay, with_tool }
 
 test "Weiß and Weiss are two shearers, whose capitals are WEIẞ and WEISS" with scenarios {
   input = """
@@ -21,9 +21,9 @@ test "Weiß and Weiss are two shearers, whose capitals are WEIẞ and WEISS" wit
     all:     all:     55          110.00
 
     """
-  with_job(() => {
+  with_tool(() => {
     write_file("rates.txt", "class ewes: 200\nshearer Weiß\nshearer Weiss\n")
-    expect pay("", input) == CommandResult { stdout }
+    expect run_pay("", input) == CommandResult { stdout }
     expect run_command("", input: input).stdout
       == "Shearer  Class  Head\nWeiss    ewes     21\nWeiß     ewes     34\n"
   })
@@ -79,14 +79,14 @@ test "Stanďa is one shearer, with the accent joined or separate" with scenarios
     stand 1: reads 10, shearer Stand\u{30c}a
     stand 1: reads 14
     """
-  with_job(() => {
+  with_tool(() => {
     expect run_command("", input: input) == CommandResult {
       stdout: "Shearer  Class  Head\nBen      ewes      7\nStan\u{10f}a   ewes      7\n",
     }
 
     name = each("Stan\u{10f}a", "Stand\u{30c}a")
     write_file("rates.txt", "class ewes: 200\nshearer Ben\nshearer {name}, class ewes: 300\n")
-    expect pay("", input).stdout.contains("\n{name}   ewes      7  300.00  21.00\n")
+    expect run_pay("", input).stdout.contains("\n{name}   ewes      7  300.00  21.00\n")
   })
 }
 
@@ -126,7 +126,7 @@ test "a sheet that's typed in many ways has one row for each name, with É after
     "stand 2: reads 44",
   ]
   stdout = "Shearer  Class     Head\nZed      2-tooths    42\nÉmile    2-tooths    49\n"
-  with_job(() => {
+  with_tool(() => {
     expect run_command("", input: lines.join("\r\n")) == CommandResult { stdout }
   })
 }
@@ -138,7 +138,7 @@ test "a keyword in a name refuses the sheet" with scenarios {
     stand 1: reads 45
 
     """
-  with_job(() => {
+  with_tool(() => {
     ran = run_command("", input: input)
     expect (ran.exit_code, ran.stdout) == (2, "")
     expect ran.stderr.contains("is a comma missing?")

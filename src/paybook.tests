@@ -3,7 +3,7 @@
 import big { Integer }
 import sim
 import server/scenarios { run_command, write_file }
-import ./printout
+import ./tool { with_tool }
 
 type Shearer = ana | ben | cy
 type Class = ewes | lambs | rams
@@ -134,7 +134,7 @@ test "the pay table agrees with a plain pay book, whatever the sheets' order" (b
   var days: List<Weekday> = [:mon, :tue, :wed]
   for at in 1..days.size { days.swap(at, Sim.below(at + 1)) }
 
-  printout.with_tool(() => {
+  with_tool(() => {
     write_file("rates", book.rates_text())
     for day in days { write_file("{day}", book.sheet_text(day)) }
 
@@ -152,7 +152,7 @@ type Place = Int where 0 <= it <= 3
 // Drops a letter from the class on each line of the rates that has one, in turn.
 test "a misspelled class in the rates never changes anybody's pay" (book: Book, place: Place)
     with scenarios {
-  printout.with_tool(() => {
+  with_tool(() => {
     for day in Weekday.all { write_file("{day}", book.sheet_text(day)) }
     lines = book.rates_text().lines().map(line => "{line}")
     for at, line in lines {

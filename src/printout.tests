@@ -1,7 +1,6 @@
 // Runs the real command on a sheet, and reads back what it prints, as a boss would.
 import server/scenarios { run_command }
 import ./board { Account }
-import ./main
 import ./tally { Total }
 
 // "line 4: stand 1 changes hands with no reading on this line; withheld: Ana (ewes), Ben (ewes)"
@@ -9,8 +8,6 @@ pub data Message { line: Int, stand: Int, what: Text, withheld: List<Account> }
 
 pub data Report { totals: Map<Account, Total>, messages: List<Message> }
 pub type Printout = report(Report) | refusal(List<Text>)
-
-pub fn with_tool(scene: fn()) { scenarios.run(main.main, autostart: false, scene) }
 
 // Also checks that the exit code, the table and the messages agree with each other.
 pub fn of(text: Str) -> Printout {

@@ -5,6 +5,7 @@ import ./board { Account }
 import ./printout { Message, Report }
 import ./sheet
 import ./tally
+import ./tool { with_tool }
 
 type StandNumber = Int where 0 <= it <= 2
 type Few = Int where 0 <= it <= 9
@@ -195,7 +196,7 @@ test "a faithful sheet gives every shearer exactly the sheep that they shore" (
 
 test "the command prints those counts, and nothing else" (spells: List<Spell>) with scenarios {
   shed = work_day(spells)
-  printout.with_tool(() => {
+  with_tool(() => {
     expect printout.of(sheet_text(shed.written))
       == :report(Report { totals: shed.true_totals(), messages: [] })
   })
@@ -302,7 +303,7 @@ test "the command prints what was settled, and each message is true of its line"
   slips: List<(u8, Slip)>,
 ) with scenarios {
   flawed = with_slips(work_day(spells).written, slips)
-  printout.with_tool(() => {
+  with_tool(() => {
     report = report_of(flawed) else return
     settled = settle(flawed)
     expect report.totals == settled.totals
@@ -368,7 +369,7 @@ test "with several slips, each printed total is right, unless a slip on it can't
     slipped_stands.push(note.stand)
   }
 
-  printout.with_tool(() => {
+  with_tool(() => {
     report = report_of(flawed) else return
     true_totals = shed.true_totals()
     expect Set.of(report.totals.keys()) == Set.of(true_totals.keys())
@@ -419,7 +420,7 @@ test "a handover's lost line is caught where it can be, and wrongs no third shea
 ) with scenarios {
   shed = work_day(spells.first_items(8))
   true_totals = shed.true_totals()
-  printout.with_tool(
+  with_tool(
     () => for at, written in shed.written {
       :note(lost) = written else continue
       if not is_handover(lost) { continue }
@@ -466,7 +467,7 @@ test "writing any line twice never turns a printed total into another number" (
   slips: Slips,
 ) with scenarios {
   written = with_slips(work_day(spells.first_items(8)).written, slips)
-  printout.with_tool(() => {
+  with_tool(() => {
     plain = report_of(written) else return
     for at, line in written {
       var doubled = copy written
@@ -483,7 +484,7 @@ test "writing any line twice never turns a printed total into another number" (
 test "a line that's put on a stand which isn't in the shed is pointed to" (spells: List<Spell>)
     with scenarios {
   shed = work_day(spells.first_items(8))
-  printout.with_tool(
+  with_tool(
     () => for at, written in shed.written {
       :note(note) = written else continue
       var flawed = copy shed.written

@@ -1,3 +1,5 @@
+import ./tool { example_day }
+
 test "every line counts toward the line numbers" {
   ending = each("\n", "\r\n")
   text = ["run 1", "# Monday", "stand 1: reads 4", "", "run 2", "stand 2: reads 9"].join(ending)
@@ -53,14 +55,12 @@ test "every unreadable line is reported" {
   panic("the sheet was accepted")
 }
 
-const day: [u8] = embed "../examples/day.txt"
-
 test "in a damaged sheet, each line is kept, reported, or says nothing about a stand" (
   position: u16,
   new_byte: u8,
 ) {
-  var damaged = copy day
-  damaged[Int(position) % day.size] = new_byte
+  var damaged = copy example_day.bytes
+  damaged[Int(position) % example_day.size] = new_byte
   sheet = parse(damaged) catch refused {
     expect not refused.mistakes.is_empty()
     return

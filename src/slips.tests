@@ -1,15 +1,13 @@
 // Runs the real command on sheets with a slip of the pen that has to refuse them.
 import server/scenarios { CommandResult, run_command }
-import ./job { pay, refusal, with_job }
-
-const day: Str = embed "../examples/day.txt"
+import ./tool { example_day, refused_job, run_pay, with_tool }
 
 // Returns the lines that the sheet is refused at, which have to be the same with `--pay`.
 fn refused_lines(text: Str) -> List<Int> {
   var lines = List<Int>()
-  with_job(() => {
+  with_tool(() => {
     lines = lines_in(run_command("", input: text), "line ")
-    expect lines_in(pay("", text), "-: line ") == lines
+    expect lines_in(run_pay("", text), "-: line ") == lines
   })
 
   lines
@@ -23,17 +21,17 @@ fn lines_in(ran: CommandResult, prefix: Str) -> List<Int> {
 
 test "a reset that's written twice refuses the sheet" with scenarios {
   reset = "stand 1: reads 190, reset, class lambs\n"
-  expect refused_lines(day.replace(reset, reset + reset)) == [11]
+  expect refused_lines(example_day.replace(reset, reset + reset)) == [11]
 
   reworded = "STAND 1: reads 190, class Lambs, reset to 0  # after smoko\n"
-  expect refused_lines(day.replace("class rams\n", "class rams\n{reworded}")) == [12]
+  expect refused_lines(example_day.replace("class rams\n", "class rams\n{reworded}")) == [12]
 }
 
 test "the message says how to show a real repeat" with scenarios {
   input = "stand 3: reset, shearer Ana, class ewes\n" + "stand 3: reads 40, reset\n".repeat(2)
   message = "line 3: stand 3 repeats the reading and reset of line 2, so its sheep would be "
     + "counted twice: remove one, or show a real repeat by a plain reading between the two"
-  with_job(() => {
+  with_tool(() => {
     expect run_command("", input: input).stderr.lines()[0] == message
   })
 }
@@ -61,7 +59,7 @@ test "a repeat is real after a run's line or a reading, or with a change" with s
     Ben      lambs    12
 
     """
-  with_job(() => {
+  with_tool(() => {
     expect run_command("", input: input) == CommandResult { stdout }
   })
 }
@@ -78,20 +76,20 @@ test "each copy is reported, along with the other mistakes" with scenarios {
     ([reset, "stand 1: reads 89, reset to 5"], []),
     (["stand 1: reads 88, reset to 90", "stand 1: reads 88, reset to 90"], []),
   )
-  expect refused_lines(day + lines.join("\n")) == refused
+  expect refused_lines(example_day + lines.join("\n")) == refused
 }
 
 test "a stand's only line refuses the sheet, if it names no shearer" with scenarios {
-  expect refused_lines(day.replace("stand 2: reads 83", "stand 22: reads 83")) == [12]
+  expect refused_lines(example_day.replace("stand 2: reads 83", "stand 22: reads 83")) == [12]
   expect refused_lines("stand 1: reads 150\nstand 2: reads 210{each("", ", vacant")}") == [1, 2]
 }
 
 test "the message gives the stand, and its sheet's name in a job" with scenarios {
   reason = "has no other line, and this one names no shearer: "
     + "check the stand's number, or say who holds it"
-  with_job(() => {
-    expect pay("mon.txt -", "stand 1: reads 150\nstand 22: reads 210, vacant")
-      == refusal("sheets", ["-: line 1: stand 1 {reason}", "-: line 2: stand 22 {reason}"])
+  with_tool(() => {
+    expect run_pay("mon.txt -", "stand 1: reads 150\nstand 22: reads 210, vacant")
+      == refused_job("sheets", ["-: line 1: stand 1 {reason}", "-: line 2: stand 22 {reason}"])
   })
 }
 
@@ -107,5 +105,5 @@ test "a stray line is reported with the other mistakes, and a spare stand isn't"
     (["stand 3: reads 0, shearer Cy, class ewes"], []),
     (["stand 3: reads 7", "run 3", "stand 03: vacant"], []),
   )
-  expect refused_lines(day + lines.join("\n")) == refused
+  expect refused_lines(example_day + lines.join("\n")) == refused
 }
