@@ -1,21 +1,15 @@
-fn settle_lines(lines: [Str]) -> Day {
+import ./helpers { mistakes_in }
+
+fn settle_text(bytes: [u8]) -> Day {
   agreed = rates.parse("class ewes: 245.50\nshearer Ana\nshearer Ben, class rams: 500")
-  settle("mon.txt", sheet.parse(lines.join("\n")), agreed)
-}
-
-fn mistakes_in(lines: [Str]) -> List<Text> {
-  _ = settle_lines(lines) catch refused {
-    return refused.mistakes.map(mistake => "{mistake.line}: {mistake.reason}")
-  }
-
-  []
+  settle("mon.txt", sheet.parse(bytes), agreed)
 }
 
 test "each of a day's totals is credited on its terms" {
-  day = settle_lines([
-    "stand 1: reads 0, shearer ANA, class Ewes",
-    "stand 1: reads 30, shearer Ben, class rams",
-  ])
+  day = settle_text("""
+    stand 1: reads 0, shearer ANA, class Ewes
+    stand 1: reads 30, shearer Ben, class rams
+    """)
   ana = Terms { account: Account { shearer: "Ana", class: "ewes" }, rate: 24_550 }
   ben = Terms { account: Account { shearer: "Ben", class: "rams" }, rate: 50_000 }
   expect day.credits == [
@@ -33,7 +27,7 @@ test "a shearer who isn't in the crew is reported once, even with totals of 0 or
     "stand 1: reads 0, shearer Cy",
     "stand 2: reads 0, shearer ANNA, class ewes",
   ]
-  expect mistakes_in(lines)
+  expect mistakes_in(settle_text, lines)
     == ["2: Anna holds a stand but isn't in the crew", "4: Cy holds a stand but isn't in the crew"]
 }
 
@@ -45,7 +39,7 @@ test "a missing rate is reported once for each shearer and class, at its first l
     "stand 1: reads 9, shearer Ben",
     "stand 1: reads 9, shearer Ana, class rams",
   ]
-  expect mistakes_in(lines) == [
+  expect mistakes_in(settle_text, lines) == [
     "2: Ana has no rate for rams",
     "3: Ana has no rate for lambs",
     "4: Ben has no rate for lambs",
@@ -58,12 +52,12 @@ test "a class needs no rate while its stand is vacant" {
     "stand 1: reads 0, shearer Ana, class ewes",
     "stand 1: reads 5, vacant, class rams",
   ]
-  expect mistakes_in(lines).is_empty()
+  expect mistakes_in(settle_text, lines).is_empty()
 }
 
 test "a sheet's own mistakes are reported along with what the rates lack" {
   lines = ["stand 1: reads 0, shearer Anna, class ewes", "stand 2: reads 0, shearer Ben"]
-  expect mistakes_in(lines) == [
+  expect mistakes_in(settle_text, lines) == [
     "1: Anna holds a stand but isn't in the crew",
     "2: Ben takes stand 2, which has no class yet: add one, as in \", class ewes\"",
   ]

@@ -1,9 +1,5 @@
 import sim
-
-fn refusal(bytes: [u8]) -> Text {
-  _ = parse(bytes) catch e { return e.reason }
-  "accepted"
-}
+import ./helpers { verdict }
 
 test "blank lines, comments and runs" {
   expect parse(each("", " \t", "# stand 1: reads 5")) == :blank
@@ -59,48 +55,48 @@ test "any mix of parts reads back, with the changes in any order" (
 
 test "a number is plain digits" {
   word = each("-1", "+1", "1.5", "4o", "1_000", "٣")
-  expect refusal("stand 1: reads {word}")
+  expect verdict(parse, "stand 1: reads {word}")
     == "expected a number in plain digits, but found \"{word}\""
-  expect refusal("run {word}") == "expected a number in plain digits, but found \"{word}\""
-  expect refusal("stand 1: reads 9223372036854775807") == "accepted"
-  expect refusal("stand 1: reads 9223372036854775808")
+  expect verdict(parse, "run {word}") == "expected a number in plain digits, but found \"{word}\""
+  expect verdict(parse, "stand 1: reads 9223372036854775807") == "accepted"
+  expect verdict(parse, "stand 1: reads 9223372036854775808")
     == "the number 9223372036854775808 is too large"
 }
 
 test "a line is a run or a record" {
   line = each("ewes", "run", "run 1: class ewes", "stand 1 reads 4", "stand: reads 4", ": reads 4")
-  expect refusal(line) == `expected a line like "run 1" or "stand 1: reads 40"`
+  expect verdict(parse, line) == `expected a line like "run 1" or "stand 1: reads 40"`
 }
 
 test "a part that isn't in the grammar is refused" {
   part = each("200", "reads", "reads 4 reset", "shearer", "class", "reset 5", "vacant now")
-  expect refusal("stand 1: reads 1,{part}").ends_with("but found \"{part}\"")
-  expect refusal(each("stand 1:", "stand 1: reads 4,")).ends_with("but found nothing")
+  expect verdict(parse, "stand 1: reads 1,{part}").ends_with("but found \"{part}\"")
+  expect verdict(parse, each("stand 1:", "stand 1: reads 4,")).ends_with("but found nothing")
 }
 
 test "a record that could mean two things is refused" {
-  expect refusal(each("stand 1: reset, reads 4", "stand 1: reads 4, reads 5"))
+  expect verdict(parse, each("stand 1: reset, reads 4", "stand 1: reads 4, reads 5"))
     == "a line has one reading, which comes before any change"
-  expect refusal("stand 1: shearer Ana, vacant") == "the line says twice who holds the stand"
-  expect refusal("stand 1: class ewes, class rams") == "the line has two classes"
-  expect refusal("stand 1: reset, reset to 2") == "the line has two resets"
+  expect verdict(parse, "stand 1: shearer Ana, vacant") == "the line says twice who holds the stand"
+  expect verdict(parse, "stand 1: class ewes, class rams") == "the line has two classes"
+  expect verdict(parse, "stand 1: reset, reset to 2") == "the line has two resets"
 }
 
 test "a forgotten comma can't hide a change in a name" {
-  expect refusal("stand 1: reads 4, shearer Ben;Class lambs")
+  expect verdict(parse, "stand 1: reads 4, shearer Ben;Class lambs")
     == `the name "Ben;Class lambs" has the word "Class" in it: is a comma missing?`
-  expect refusal("stand 1: class lambs reset").ends_with("is a comma missing?")
-  expect refusal("stand 1: class : ewes") == `the name ": ewes" has a colon in it`
-  expect refusal("stand 1: shearer Standish") == "accepted"
+  expect verdict(parse, "stand 1: class lambs reset").ends_with("is a comma missing?")
+  expect verdict(parse, "stand 1: class : ewes") == `the name ": ewes" has a colon in it`
+  expect verdict(parse, "stand 1: shearer Standish") == "accepted"
 }
 
 test "an invisible character isn't a name, and doesn't hide a forgotten comma" {
   part = each("shearer \u{200b}", "shearer Ben cla\u{ad}ss lambs")
-  expect refusal("stand 1: reads 4, {part}") != "accepted"
+  expect verdict(parse, "stand 1: reads 4, {part}") != "accepted"
 }
 
 test "a line is plain text" {
-  expect refusal([0xff]) == "the line isn't UTF-8 text"
-  expect refusal(each("# day 1\rstand 1: reads 4", "stand 1: shearer \u{1b}[2J"))
+  expect verdict(parse, [0xff]) == "the line isn't UTF-8 text"
+  expect verdict(parse, each("# day 1\rstand 1: reads 4", "stand 1: shearer \u{1b}[2J"))
     == "the line has a control character in it"
 }

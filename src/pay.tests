@@ -1,9 +1,4 @@
-import ./board { Account }
-import ./tally { Total }
-
-fn credit_of(sheet: Str, shearer: Str, class: Str, take total: Total) -> Credit {
-  Credit { sheet, terms: Terms { account: Account { shearer, class }, rate: 24_550 }, total }
-}
+import ./helpers { credit_of }
 
 test cents_for {
   67, 24_550                           => 16_449

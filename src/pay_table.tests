@@ -1,12 +1,4 @@
-import ./board { Account }
-import ./day { Credit }
-import ./rate_line { Rate }
-import ./rates { Terms }
-import ./tally { Total }
-
-fn credit_of(sheet: Str, shearer: Str, class: Str, rate: Rate, take total: Total) -> Credit {
-  Credit { sheet, terms: Terms { account: Account { shearer, class }, rate }, total }
-}
+import ./helpers { credit_of }
 
 test money {
   0                               => "0.00"
@@ -17,10 +9,10 @@ test money {
 
 test "the pay table is in order of shearer and class, ignoring capitals" {
   payroll = pay.work_out([
-    credit_of("wed.txt", "Ben", "Rams", 50_000, :withheld([2])),
-    credit_of("wed.txt", "ana", "Rams", 49_100, :heads(0)),
-    credit_of("mon.txt", "Ben", "Rams", 50_000, :withheld([4])),
-    credit_of("mon.txt", "ana", "ewes", 24_550, :heads(67)),
+    credit_of("wed.txt", "Ben", "Rams", :withheld([2]), rate: 50_000),
+    credit_of("wed.txt", "ana", "Rams", :heads(0), rate: 49_100),
+    credit_of("mon.txt", "Ben", "Rams", :withheld([4]), rate: 50_000),
+    credit_of("mon.txt", "ana", "ewes", :heads(67), rate: 24_550),
   ])
   expect format(payroll) == """
     Shearer  Class      Head    Rate       Pay

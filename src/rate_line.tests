@@ -1,7 +1,4 @@
-fn refusal(bytes: [u8]) -> Text {
-  _ = parse(bytes) catch e { return e.reason }
-  "accepted"
-}
+import ./helpers { verdict }
 
 fn rate_of(text: Str) -> Rate? { parse("class ewes: {text}").price?.rate }
 
@@ -20,7 +17,7 @@ test "another name is written like any name, and any name may have the word also
   expect parse("shearer Di Also, also Also Ran")
     == RateLine { shearer: "Di Also", alias: "Also Ran" }
   expect parse("shearer Ana also Annie") == RateLine { shearer: "Ana also Annie" }
-  expect refusal("shearer Ana, also Annie class ewes").ends_with("is a comma missing?")
+  expect verdict(parse, "shearer Ana, also Annie class ewes").ends_with("is a comma missing?")
 }
 
 test "capitals, spaces, comments and invisible characters are as on a sheet" {
@@ -61,12 +58,12 @@ test "a rate is digits, with at most two after a point" {
     "5: 6",
     "٥",
   )
-  expect refusal("class ewes: {rate}").starts_with("expected a rate like")
+  expect verdict(parse, "class ewes: {rate}").starts_with("expected a rate like")
 }
 
 test "a rate is at most 99999.99" {
   rate = each("100000", "100000.00", "92233720368547758.07", "99999999999999999999999")
-  expect refusal("class ewes: {rate}") == "the rate {rate} is above 99999.99"
+  expect verdict(parse, "class ewes: {rate}") == "the rate {rate} is above 99999.99"
 }
 
 test "any other line in the rates is a mistake" {
@@ -92,11 +89,12 @@ test "any other line in the rates is a mistake" {
     "run 1",
     "stand 1: reads 4",
   )
-  expect refusal(text).starts_with("expected a line like")
+  expect verdict(parse, text).starts_with("expected a line like")
 }
 
 test "the rates allow the names and characters that a sheet does" {
-  expect refusal(each("shearer Ben class ewes", "class vacant: 5")).ends_with("is a comma missing?")
-  expect refusal("shearer Ana # \rshearer Ben") == "the line has a control character in it"
-  expect refusal([0xff]) == "the line isn't UTF-8 text"
+  expect verdict(parse, each("shearer Ben class ewes", "class vacant: 5"))
+    .ends_with("is a comma missing?")
+  expect verdict(parse, "shearer Ana # \rshearer Ben") == "the line has a control character in it"
+  expect verdict(parse, [0xff]) == "the line isn't UTF-8 text"
 }

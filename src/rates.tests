@@ -1,14 +1,7 @@
 import sim
+import ./helpers { mistakes_in }
 
 fn Rates.rate(self, shearer: Str, class: Str) -> Rate? { @terms(Account { shearer, class })?.rate }
-
-fn mistakes_in(lines: [Str]) -> List<Text> {
-  _ = parse(lines.join("\n")) catch refused {
-    return refused.mistakes.map(mistake => "{mistake.line}: {mistake.reason}")
-  }
-
-  []
-}
 
 test "a shearer's own rate wins over the class's, whatever the order of the lines" (own: Rate) {
   var lines: List<Text> = [
@@ -49,7 +42,7 @@ test "each second rate is reported, even an equal one, along with each unreadabl
     "shearer ben, class Ewes: 270",
     "class ewes: 1",
   ]
-  expect mistakes_in(lines) == [
+  expect mistakes_in(parse, lines) == [
     "4: class EWES already has a rate, on line 1",
     "5: the rate 100000 is above 99999.99",
     "6: ben (Ewes) already has a rate, on line 2",
@@ -61,9 +54,9 @@ test "another name can't be in the crew, by any line" {
   also = "shearer Ana, also ANNIE"
   listing = each("shearer Annie", "shearer annie, class ewes: 250", "shearer Annie, also Nan")
   reason = "ANNIE is in the crew, so can't be another name for Ana"
-  expect mistakes_in([also, listing]) == ["1: {reason}"]
-  expect mistakes_in([listing, also, also]) == ["2: {reason}", "3: {reason}"]
-  expect mistakes_in(["shearer O'B, also o’b"])
+  expect mistakes_in(parse, [also, listing]) == ["1: {reason}"]
+  expect mistakes_in(parse, [listing, also, also]) == ["2: {reason}", "3: {reason}"]
+  expect mistakes_in(parse, ["shearer O'B, also o’b"])
     == ["1: o’b is in the crew, so can't be another name for O'B"]
 }
 
@@ -75,7 +68,7 @@ test "each line that gives a name after somebody else was given it is reported" 
     "shearer Ben, also Blue",
     "shearer Ana, also Blue",
   ]
-  expect mistakes_in(lines) == [
+  expect mistakes_in(parse, lines) == [
     "3: BLUE is already another name for Ana, on line 1",
     "4: Blue is already another name for Ana, on line 1",
     "5: Blue is already another name for Ben, on line 3",
@@ -90,7 +83,7 @@ test "a name that's taken gets one message, in order with the other mistakes" {
     "shearer Ben, also Cy",
     "shearer Cy, class ewes: 2",
   ]
-  expect mistakes_in(lines) == [
+  expect mistakes_in(parse, lines) == [
     "1: Cy is in the crew, so can't be another name for Ana",
     `2: expected a line like "class ewes: 245.50", "shearer Ana", "shearer Ana, also Annie" or `
       + `"shearer Ben, class ewes: 260"`,
