@@ -1,6 +1,7 @@
 #!/bin/sh
 # Runs sheets far longer than a season's through the built program, $PROGRAM.
 set -eu
+. "$(dirname "$0")/helpers.sh"
 
 # Two shearers swap stands 50,000 times, with a reset each time, and Ana shears 3 to Ben's 2.
 awk 'BEGIN {
@@ -21,9 +22,7 @@ awk 'BEGIN {
   for (i = 50000; i > 0; i--) print "stand 1: reads " i ", shearer S" i ", class ewes"
   print "stand 1: reads 0"
 }' > drops
-code=0
-"$PROGRAM" drops > out 2> err || code=$?
-[ "$code" = 1 ]
+expect_exit 1 "$PROGRAM" drops
 [ "$(grep -c withheld out)" = 50000 ]
 [ "$(grep -c 'no reset noted' err)" = 50000 ]
 
@@ -32,10 +31,7 @@ awk 'BEGIN {
   for (i = 0; i < 100000; i++) print "stand " i ": reads 0, shearer S" i % 50000 ", class ewes"
   for (i = 0; i < 50000; i++) print "run " i "\nstand " i ": reads 0, vacant"
 }' > late
-code=0
-"$PROGRAM" late > out 2> err || code=$?
-[ "$code" = 2 ]
-[ ! -s out ]
+expect_refusal "$PROGRAM" late
 [ "$(grep -c 'before the next run starts' err)" = 50000 ]
 
 # One reset is written 100,000 times, between lines for as many stands that nobody works.
@@ -45,9 +41,6 @@ awk 'BEGIN {
     print "stand " i ": reads 9"
   }
 }' > copies
-code=0
-"$PROGRAM" copies > out 2> err || code=$?
-[ "$code" = 2 ]
-[ ! -s out ]
+expect_refusal "$PROGRAM" copies
 [ "$(grep -c 'repeats the reading and reset' err)" = 99999 ]
 [ "$(grep -c 'has no other line' err)" = 100000 ]

@@ -1,6 +1,7 @@
 #!/bin/sh
 # Runs jobs far larger than any real one through the built program, $PROGRAM.
 set -eu
+. "$(dirname "$0")/helpers.sh"
 
 # 2,000 sheets each have the largest reading 50 times, at the highest rate.
 echo 'shearer Ana, class ewes: 99999.99' > rates
@@ -29,17 +30,11 @@ tr 'SC' 'sc' < crowd | "$PROGRAM" --pay crew crowd - > out
 [ "$(tail -n 1 out | tr -s ' ')" = 'all: all: 100000 500.00' ]
 
 # None of them is in the first job's crew.
-code=0
-"$PROGRAM" --pay rates crowd > out 2> err || code=$?
-[ "$code" = 2 ]
-[ ! -s out ]
+expect_refusal "$PROGRAM" --pay rates crowd
 [ "$(grep -c "^crowd: line .* isn't in the crew" err)" = 50000 ]
 
 # Only one of their classes is worked here.
-code=0
-head -n 1 crowd | "$PROGRAM" --pay crew > out 2> err || code=$?
-[ "$code" = 2 ]
-[ ! -s out ]
+head -n 1 crowd | expect_refusal "$PROGRAM" --pay crew
 [ "$(grep -c '^crew: line .* has no class rate' err)" = 49999 ]
 
 # They're all other names for Ana. Her one row is rounded once.
@@ -53,15 +48,10 @@ sed 's/class C.*/class ewes/' crowd | "$PROGRAM" --pay names > out
 
 # A name is given to Ana 50,000 times, and then to Ben as often.
 awk 'BEGIN { for (i = 0; i < 100000; i++) print "shearer " (i < 50000 ? "Ana" : "Ben") ", also Blue" }' > rivals
-code=0
-"$PROGRAM" --pay rivals day0 > out 2> err || code=$?
-[ "$code" = 2 ]
-[ ! -s out ]
+expect_refusal "$PROGRAM" --pay rivals day0
 [ "$(grep -c '^rivals: line .* another name for Ana, on line 1$' err)" = 50000 ]
 
 if [ -w /dev/full ]; then
-  code=0
-  "$PROGRAM" --pay rates day0 > /dev/full 2> err || code=$?
-  [ "$code" = 3 ]
-  grep -q 'the report is incomplete' err
+  expect_exit 3 sh -c '"$PROGRAM" --pay rates day0 > /dev/full'
+  expect_text err 'the report is incomplete'
 fi

@@ -1,0 +1,23 @@
+# Helpers for the scripts in this folder.
+
+# Runs a command, saves what it prints in the files out and err, and checks its exit code.
+expect_exit() {
+  expected_code=$1
+  shift
+  code=0
+  "$@" > out 2> err || code=$?
+  if [ "$code" != "$expected_code" ]; then
+    echo "$*: expected exit code $expected_code, but got $code: $(head err)"
+    exit 1
+  fi
+}
+
+# The same, for a command that has to exit with 2 and print no table.
+expect_refusal() {
+  expect_exit 2 "$@"
+  [ ! -s out ] || { echo "$*: expected no table, but got: $(head out)"; exit 1; }
+}
+
+expect_text() {
+  grep -qF -- "$2" "$1" || { echo "expected '$2' in $1, but got: $(cat "$1")"; exit 1; }
+}
