@@ -3,8 +3,9 @@ import ./board { Account }
 import ./problems { Problem }
 import ./rates { Rates, Terms }
 import ./rules
-import ./sheet { Entry, Mistake, Refused, Sheet }
+import ./sheet { Entry, Sheet }
 import ./tally { Total }
+import ./text_file { Mistake, Refused }
 
 // One total from the sheet with this name, and the terms that it's paid on.
 pub data Credit { sheet: Text, terms: Terms, total: Total }

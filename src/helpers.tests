@@ -1,11 +1,10 @@
 // Helpers for the tests that call a module directly. Those that run the command use tool.tests.
 import ./board { Account }
 import ./day { Credit }
-import ./line { Unreadable }
 import ./rate_line { Rate }
 import ./rates { Terms }
-import ./sheet { Refused }
 import ./tally { Total }
+import ./text_file { Refused, Unreadable }
 
 // Returns why the line can't be understood, or else "accepted".
 pub fn verdict<T>(parse: fn([u8]) -> T fails Unreadable, bytes: [u8]) -> Text {

@@ -1,5 +1,6 @@
 // Parses one line of a tally sheet, by the grammar in FORMAT.md.
-import unicode
+import ./names
+import ./text_file { Unreadable, content_of, lower_words, unreadable }
 
 pub type Reading = Int where it >= 0
 
@@ -17,12 +18,6 @@ pub data Record {
 
 pub type Line = blank | run | record(Record)
 
-pub type Unreadable { pub reason: Text }
-
-const keywords: List<Text> = ["stand", "reads", "shearer", "vacant", "class", "reset"]
-
-pub fn unreadable(take reason: Text) -> Unreadable { Unreadable { reason } }
-
 pub fn parse(bytes: [u8]) -> Line {
   content = content_of(bytes)
   (heading, parts) = content.cut(':')
@@ -37,24 +32,6 @@ pub fn parse(bytes: [u8]) -> Line {
   }
 }
 
-// Returns what a line says, without its comment or any invisible characters.
-pub fn content_of(bytes: [u8]) -> Text {
-  text = bytes.utf8() else fail unreadable("the line isn't UTF-8 text")
-
-  // Comments are checked too, or one could swallow the lines after it where they end in a bare CR.
-  if text.char_list().any(char => char != '\t' and char.is_unsafe_to_print()) {
-    fail unreadable("the line has a control character in it")
-  }
-
-  visible(text.cut('#').0)
-}
-
-// Drops such characters as zero-width spaces and soft hyphens, which come along with pasted text.
-fn visible(text: Str) -> Text {
-  if text.is_ascii() { return text }
-  unicode.split_where(text, unicode.is_default_ignorable).join("")
-}
-
 fn parse_record(stand: Int, parts: Str) -> Record {
   var record = Record { stand }
   for position, part in parts.split(',').list() {
@@ -66,9 +43,9 @@ fn parse_record(stand: Int, parts: Str) -> Record {
 
         record.reading = parse_number(number)
       }
-      ["shearer", _, ..] => record.set_holder(:shearer(parse_name(part)))
+      ["shearer", _, ..] => record.set_holder(:shearer(names.parse(part)))
       ["vacant"] => record.set_holder(:vacant)
-      ["class", _, ..] => record.set_class(parse_name(part))
+      ["class", _, ..] => record.set_class(names.parse(part))
       ["reset"] => record.set_reset(0)
       ["reset", "to", number] => record.set_reset(parse_number(number))
       else => fail unknown_part(part)
@@ -107,20 +84,3 @@ fn parse_number(word: Str) -> Reading {
 
   word.parse_digits(10) else fail unreadable("the number {word} is too large")
 }
-
-// Returns the words that follow a part's keyword, with one space between each two.
-pub fn parse_name(part: Str) -> Text {
-  name = unicode.words(part)[1..].join(" ")
-  if name.has(':') { fail unreadable("the name \"{name}\" has a colon in it") }
-
-  // A separate accent isn't a letter, so it's joined to its own first, or it would split a word.
-  for word in unicode.split_where(unicode.nfc(name), char => not unicode.is_letter(char)) {
-    if keywords.has(word.lower_ascii()) {
-      fail unreadable("the name \"{name}\" has the word \"{word}\" in it: is a comma missing?")
-    }
-  }
-
-  name
-}
-
-pub fn lower_words(text: Str) -> List<Text> { unicode.words(text).map(word => word.lower_ascii()) }

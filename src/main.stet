@@ -9,8 +9,9 @@ import ./pay
 import ./pay_table
 import ./rates { Rates }
 import ./report
-import ./sheet { Refused }
+import ./sheet
 import ./tally
+import ./text_file { Refused }
 
 const exit_problems = 1
 const exit_refused = 2

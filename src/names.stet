@@ -1,5 +1,23 @@
-// Decides which spellings are the same shearer, or the same class.
+// Decides what a shearer or a class may be called, and which spellings are the same one.
 import unicode
+import ./text_file { unreadable }
+
+const keywords: List<Text> = ["stand", "reads", "shearer", "vacant", "class", "reset"]
+
+// Returns the words that follow a part's keyword, with one space between each two.
+pub fn parse(part: Str) -> Text {
+  name = unicode.words(part)[1..].join(" ")
+  if name.has(':') { fail unreadable("the name \"{name}\" has a colon in it") }
+
+  // A separate accent isn't a letter, so it's joined to its own first, or it would split a word.
+  for word in unicode.split_where(unicode.nfc(name), char => not unicode.is_letter(char)) {
+    if keywords.has(word.lower_ascii()) {
+      fail unreadable("the name \"{name}\" has the word \"{word}\" in it: is a comma missing?")
+    }
+  }
+
+  name
+}
 
 // Two spellings are one name if they have the same key, and names sort by their keys.
 pub fn key(name: Str) -> Text {
@@ -8,7 +26,8 @@ pub fn key(name: Str) -> Text {
   plain
 }
 
-// name_key would turn ß into ss, so a colon stands in for it there. No name has a colon.
+// name_key would turn ß into ss, so a colon stands in for it there. `parse` keeps colons out
+// of names.
 fn fold(name: Str) -> Text {
   if name.is_ascii() { return unicode.name_key(name) }
   unicode.name_key(name.replace("ß", ":").replace("ẞ", ":")).replace(":", "ß")

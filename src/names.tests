@@ -1,6 +1,5 @@
 import unicode
 import server/scenarios { CommandResult, run_command, write_file }
-import ./line
 import ./tool { run_pay, with_tool }
 
 test "Weiß and Weiss are two shearers, whose capitals are WEIẞ and WEISS" with scenarios {
@@ -92,7 +91,7 @@ test "Stanďa is one shearer, with the accent joined or separate" with scenarios
 
 // Returns none if the name is refused.
 fn parsed_key(name: Str) -> Text? {
-  parsed = line.parse_name("shearer {name}") catch _ { return none }
+  parsed = parse("shearer {name}") catch _ { return none }
   key(parsed)
 }
 

@@ -1,6 +1,7 @@
 // Parses one line of the rates, by the grammar in FORMAT.md.
 import unicode
-import ./line { lower_words, parse_name, unreadable }
+import ./names
+import ./text_file { content_of, lower_words, unreadable }
 
 // In cents per hundred head.
 pub type Rate = Int where 0 <= it <= 9_999_999
@@ -11,18 +12,18 @@ pub data Price { class: Text, rate: Rate }
 pub data RateLine { shearer: Text? = none, price: Price? = none, alias: Text? = none }
 
 pub fn parse(bytes: [u8]) -> RateLine {
-  content = line.content_of(bytes)
+  content = content_of(bytes)
   (heading, figure) = content.cut(':')
   parts = heading.split(',').list()
   match (parts.map(lower_words)[..], figure) {
     ([[]], none) => RateLine {}
     ([["class", _, ..]], some(rate)) => RateLine { price: parse_price(parts[0], rate) }
-    ([["shearer", _, ..]], none) => RateLine { shearer: parse_name(parts[0]) }
+    ([["shearer", _, ..]], none) => RateLine { shearer: names.parse(parts[0]) }
     ([["shearer", _, ..], ["class", _, ..]], some(rate)) => {
-      RateLine { shearer: parse_name(parts[0]), price: parse_price(parts[1], rate) }
+      RateLine { shearer: names.parse(parts[0]), price: parse_price(parts[1], rate) }
     }
     ([["shearer", _, ..], ["also", _, ..]], none) => {
-      RateLine { shearer: parse_name(parts[0]), alias: parse_name(parts[1]) }
+      RateLine { shearer: names.parse(parts[0]), alias: names.parse(parts[1]) }
     }
     else => fail unreadable(
       `expected a line like "class ewes: 245.50", "shearer Ana", "shearer Ana, also Annie" or `
@@ -32,7 +33,7 @@ pub fn parse(bytes: [u8]) -> RateLine {
 }
 
 fn parse_price(class: Str, rate: Str) -> Price {
-  Price { class: parse_name(class), rate: parse_rate(unicode.trim(rate)) }
+  Price { class: names.parse(class), rate: parse_rate(unicode.trim(rate)) }
 }
 
 fn parse_rate(text: Str) -> Rate {

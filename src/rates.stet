@@ -2,7 +2,7 @@
 import ./board { Account }
 import ./names { Aliases, Spellings }
 import ./rate_line { Rate, RateLine }
-import ./sheet { Mistake, Refused }
+import ./text_file { Mistake, Refused }
 
 // What a rate is for, by the keys of the names. A class rate has no shearer.
 data Scope { shearer: Text?, class: Text }
@@ -161,7 +161,7 @@ pub fn parse(bytes: [u8]) -> Rates {
       and identical(result, collected)
   }
 
-  (lines, unreadable) = parse_lines(sheet.lines(bytes))
+  (lines, unreadable) = parse_lines(text_file.lines(bytes))
   (collected, repeated) = collect(lines)
   mistakes = (unreadable + repeated).sorted_by(mistake => mistake.line)
   if not mistakes.is_empty() { fail Refused { mistakes } }

@@ -3,8 +3,8 @@ import unicode
 import ./board { Account, Figure }
 import ./names
 import ./problems { Change, Problem }
-import ./sheet { Mistake }
 import ./tally { Total }
+import ./text_file { Mistake }
 
 // Returns a row for each shearer and class, in alphabetical order.
 pub fn totals_table(totals: Map<Account, Total>) -> Text {

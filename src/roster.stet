@@ -1,7 +1,8 @@
 // Checks that a sheet says who is at each stand, and what they're shearing.
 import ./board { Step }
 import ./rules
-import ./sheet { Entry, Mistake }
+import ./sheet { Entry }
+import ./text_file { Mistake }
 
 // A shearer has taken one stand, and the sheet has yet to take them off another. This is the state
 // between the two lines of a swap.

@@ -7,6 +7,7 @@ import ./shed_model { Note, Spell, Written, notes_on, sheet_text, work_day }
 import ./shed_slips { Slip, Slips, slipped, with_slips }
 import ./sheet
 import ./tally
+import ./text_file { Refused }
 import ./tool { with_tool }
 
 fn settle(written: [Written]) -> tally.Tally { tally.settle(sheet.parse(sheet_text(written))) }
@@ -55,7 +56,7 @@ test "after a slip is noticed, each total is right or withheld" (spells: List<Sp
     var flawed = copy shed.written
     flawed[at] = :note(slipped(note, slip))
     if not shed_slips.mistaken_lines(flawed).is_empty() {
-      expect settle(flawed) fails sheet.Refused { .. }
+      expect settle(flawed) fails Refused { .. }
       continue
     }
 

@@ -1,6 +1,7 @@
 // Reads a whole tally sheet into numbered records.
 import ./line { Record }
 import ./names { Aliases, Spellings }
+import ./text_file { Mistake, Refused }
 
 pub data Entry {
   line: Int,
@@ -20,10 +21,6 @@ pub spec fn is_numbered_in_order(entries: [Entry]) -> Bool {
     entry.line > 0 and every before in 0..at { entries[before].line < entry.line }
   }
 }
-
-// A mistake in the way a sheet is written. It could affect anybody, so such a sheet has no totals.
-pub data Mistake { line: Int, reason: Text }
-pub data Refused { mistakes: List<Mistake> }
 
 // The records are the same, apart from how a name is spelled, or which of a shearer's is used.
 spec fn says_the_same(kept: Record, written: Record, aliases: Aliases) -> Bool {
@@ -66,7 +63,7 @@ spec fn has_run(texts: [[u8]], from: Int, to: Int) -> Bool {
 // Each shearer is left with the first name that the sheet uses for them, so that the rules about
 // stands and handovers see one person.
 pub fn parse(bytes: [u8], aliases: Aliases = Aliases {}) -> Sheet {
-  parse_lines(lines(bytes), aliases)
+  parse_lines(text_file.lines(bytes), aliases)
 }
 
 // Fails with every line that can't be understood.
@@ -170,10 +167,4 @@ fn parse_lines(texts: [[u8]], aliases: Aliases) -> Sheet {
   prove if not mistakes.is_empty() { line.parse(texts[mistakes[0].line - 1]) fails }
   if not mistakes.is_empty() { fail Refused { mistakes } }
   Sheet { entries, last_run_line }
-}
-
-// Splits at LF or CR LF, and drops the byte-order mark that some editors begin a file with.
-pub fn lines(bytes: [u8]) -> List<[u8]> {
-  text = bytes.strip_prefix("\u{feff}") else bytes
-  text.split('\n').map(each => each.strip_suffix("\r") else each)
 }

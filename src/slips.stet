@@ -1,7 +1,8 @@
 // Finds the lines that are taken for slips of the pen, since they'd give a wrong total in silence.
 import ./board { Step }
 import ./rules
-import ./sheet { Entry, Mistake }
+import ./sheet { Entry }
+import ./text_file { Mistake }
 
 pub fn doubled_resets(steps: [Step], entries: ProofOnly<[Entry]>) -> List<Mistake> {
   proved require board.is_replay(steps, entries)

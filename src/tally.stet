@@ -3,8 +3,9 @@ import ./board { Account, Step }
 import ./problems { Problem }
 import ./roster
 import ./rules
-import ./sheet { Entry, Refused, Sheet }
+import ./sheet { Entry, Sheet }
 import ./slips
+import ./text_file { Refused }
 
 // A withheld total has the lines of its problems and no number, so a report can't show one.
 pub type Total = heads(i128) | withheld(List<Int>)
