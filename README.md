@@ -184,8 +184,8 @@ or its refusal, is only tested.
 ## What's only tested
 
 - Opening the right file, splitting it into lines, parsing each one, and which spellings are one
-  name. src/lookalikes.tests tries invisible characters, and each kind of apostrophe and hyphen.
-  src/names.tests tries `ß`, ligatures, and every accent both joined and separate.
+  name. src/names.tests tries invisible characters, and each kind of apostrophe and hyphen.
+  It also tries `ß`, ligatures, and every accent both joined and separate.
 - That rates with no mistake are accepted.
 - That the mistakes in a refused sheet or in the rates are printed, the wording and order of all
   messages, and the rows of both tables, including how names are spelled and money is written.

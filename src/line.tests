@@ -82,19 +82,6 @@ test "a record that could mean two things is refused" {
   expect verdict(parse, "stand 1: reset, reset to 2") == "the line has two resets"
 }
 
-test "a forgotten comma can't hide a change in a name" {
-  expect verdict(parse, "stand 1: reads 4, shearer Ben;Class lambs")
-    == `the name "Ben;Class lambs" has the word "Class" in it: is a comma missing?`
-  expect verdict(parse, "stand 1: class lambs reset").ends_with("is a comma missing?")
-  expect verdict(parse, "stand 1: class : ewes") == `the name ": ewes" has a colon in it`
-  expect verdict(parse, "stand 1: shearer Standish") == "accepted"
-}
-
-test "an invisible character isn't a name, and doesn't hide a forgotten comma" {
-  part = each("shearer \u{200b}", "shearer Ben cla\u{ad}ss lambs")
-  expect verdict(parse, "stand 1: reads 4, {part}") != "accepted"
-}
-
 test "a line is plain text" {
   expect verdict(parse, [0xff]) == "the line isn't UTF-8 text"
   expect verdict(parse, each("# day 1\rstand 1: reads 4", "stand 1: shearer \u{1b}[2J"))

@@ -141,32 +141,6 @@ test "a sheet with a mistake has no totals" with scenarios {
   })
 }
 
-test "an invisible character doesn't make a second shearer" with scenarios {
-  input = """
-    stand 1: reads 0, shearer Ana, class ewes
-    stand 1: reads 20, vacant
-    stand 2: reads 50, shearer Ana\u{200b}, class ewes
-    stand 2: reads 40
-    """
-  with_tool(() => {
-    expect run_command("", input: input).stdout
-      == "Shearer  Class      Head\nAna      ewes   withheld  see line 4\n"
-  })
-}
-
-test "a curly apostrophe doesn't make a second shearer" with scenarios {
-  input = """
-    stand 1: reads 0, shearer O'Neil, class ewes
-    stand 1: reads 20, vacant
-    stand 2: reads 50, shearer O’Neil, class ewes
-    stand 2: reads 40
-    """
-  with_tool(() => {
-    expect run_command("", input: input).stdout
-      == "Shearer  Class      Head\nO'Neil   ewes   withheld  see line 4\n"
-  })
-}
-
 test "a second sheet is refused, and not ignored" with scenarios {
   with_tool(() => {
     write_file("mon.txt", "stand 1: reset, shearer Ana, class ewes\nstand 1: reads 20\n")

@@ -1,6 +1,74 @@
+import sim
 import unicode
 import server/scenarios { CommandResult, run_command, write_file }
-import ./tool { run_pay, with_tool }
+import ./helpers { verdict }
+import ./line { Record }
+import ./sheet
+import ./tool { example_day, run_pay, with_tool }
+
+// What a name may be.
+
+test "a forgotten comma can't hide a change in a name" {
+  expect verdict(line.parse, "stand 1: reads 4, shearer Ben;Class lambs")
+    == `the name "Ben;Class lambs" has the word "Class" in it: is a comma missing?`
+  expect verdict(line.parse, "stand 1: class lambs reset").ends_with("is a comma missing?")
+  expect verdict(line.parse, "stand 1: class : ewes") == `the name ": ewes" has a colon in it`
+  expect verdict(line.parse, "stand 1: shearer Standish") == "accepted"
+}
+
+test "an invisible character isn't a name, and doesn't hide a forgotten comma" {
+  part = each("shearer \u{200b}", "shearer Ben cla\u{ad}ss lambs")
+  expect verdict(line.parse, "stand 1: reads 4, {part}") != "accepted"
+}
+
+test "a keyword in a name refuses the sheet" with scenarios {
+  input = """
+    stand 1: reset, shearer Ana, class ewes
+    stand 1: reads 20, shearer Ben class lambs
+    stand 1: reads 45
+
+    """
+  with_tool(() => {
+    ran = run_command("", input: input)
+    expect (ran.exit_code, ran.stdout) == (2, "")
+    expect ran.stderr.contains("is a comma missing?")
+  })
+}
+
+// Which spellings are one name, and which of them is kept.
+
+test "a name keeps its first spelling" {
+  written = sheet.parse("stand 1: shearer Zoë, class Ewes\nstand 2: shearer ZOE\u{308}, class ewes")
+  expect written.entries[1].record == Record { stand: 2, holder: :shearer("Zoë"), class: "Ewes" }
+}
+
+test "a shearer keeps the first of their names that the sheet uses, and a class is never renamed" {
+  aliases = Aliases { owners: Map.of_pairs([("annie", "ana"), ("nan", "ana")]) }
+  text = """
+    stand 1: shearer ANNIE, class Ana
+    stand 1: shearer Ben, class Annie
+    stand 1: shearer Ana, class Nan
+    stand 1: shearer Nan
+    """
+  records = sheet.parse(text, aliases).entries.map(entry => entry.record)
+  expect records.map(record => record.holder)
+    == [:shearer("ANNIE"), :shearer("Ben"), :shearer("ANNIE"), :shearer("ANNIE")]
+  expect records.filter_map(record => record.class) == ["Ana", "Annie", "Nan"]
+}
+
+test "names that differ by more than capitals stay apart, as do a shearer's and a class's" {
+  other = each("Zoe", "Zoë B", "Zo")
+  written =
+    sheet.parse("stand 1: shearer Zoë, class Lamb\nstand 2: shearer {other}\nstand 3: shearer LAMB")
+  expect written.entries.map(entry => entry.record.holder)
+    == [:shearer("Zoë"), :shearer(other), :shearer("LAMB")]
+}
+
+test "an apostrophe, a hyphen, a space and none of them make four names" {
+  spellings: List<Text> = ["O'Neil", "O-Neil", "O Neil", "ONeil"]
+  written = sheet.parse(spellings.map(name => "stand 1: shearer {name}").join("\n"))
+  for at, name in spellings { expect written.entries[at].record.holder == :shearer(name) }
+}
 
 test "Weiß and Weiss are two shearers, whose capitals are WEIẞ and WEISS" with scenarios {
   input = """
@@ -130,16 +198,122 @@ test "a sheet that's typed in many ways has one row for each name, with É after
   })
 }
 
-test "a keyword in a name refuses the sheet" with scenarios {
-  input = """
-    stand 1: reset, shearer Ana, class ewes
-    stand 1: reads 20, shearer Ben class lambs
-    stand 1: reads 45
+// A sheet has to mean what it looks like, so these compare names and sheets that look the same.
 
+test "an invisible character doesn't make a second shearer" with scenarios {
+  input = """
+    stand 1: reads 0, shearer Ana, class ewes
+    stand 1: reads 20, vacant
+    stand 2: reads 50, shearer Ana\u{200b}, class ewes
+    stand 2: reads 40
     """
   with_tool(() => {
-    ran = run_command("", input: input)
-    expect (ran.exit_code, ran.stdout) == (2, "")
-    expect ran.stderr.contains("is a comma missing?")
+    expect run_command("", input: input).stdout
+      == "Shearer  Class      Head\nAna      ewes   withheld  see line 4\n"
+  })
+}
+
+test "a curly apostrophe doesn't make a second shearer" with scenarios {
+  input = """
+    stand 1: reads 0, shearer O'Neil, class ewes
+    stand 1: reads 20, vacant
+    stand 2: reads 50, shearer O’Neil, class ewes
+    stand 2: reads 40
+    """
+  with_tool(() => {
+    expect run_command("", input: input).stdout
+      == "Shearer  Class      Head\nO'Neil   ewes   withheld  see line 4\n"
+  })
+}
+
+// Returns the characters that Unicode lists as invisible, in their ranges. Those that change the
+// direction of text do show, and are refused as control characters.
+fn invisible_ranges() -> List<List<Char>> {
+  bounds = unicode.property_ranges("Default_Ignorable_Code_Point") else panic("no such property")
+  var ranges = List<List<Char>>()
+  for at in 0..bounds.size by 2 {
+    var chars = List<Char>()
+    for code in bounds[at]..=bounds[at + 1] {
+      char = Char.of(u32(code)) else panic("not a character")
+      if not char.is_unsafe_to_print() { chars.push(char) }
+    }
+
+    if not chars.is_empty() { ranges.push(chars) }
+  }
+
+  ranges
+}
+
+const invisible: List<List<Char>> = invisible_ranges()
+
+// These leave the day sound, give it a drop, leave Ana on two stands, forget a comma, and leave out
+// a name.
+const last_lines: List<Text> = [
+  "stand 1: reads 90, shearer Te Rangi, class ram lambs\nstand 1: reads 95",
+  "stand 2: reads 14",
+  "stand 1: reads 90, shearer Ana",
+  "stand 1: reads 90, shearer Cy class ewes",
+  "stand 1: reads 90, shearer ",
+]
+
+data Insertion { place: u16, range: u8, char: u16 }
+
+test "invisible characters change nothing that's printed" (insertions: List<Insertion>)
+    with scenarios {
+  plain = example_day + each(last_lines)
+  var chars = plain.char_list()
+  for insertion in insertions {
+    range = invisible[Int(insertion.range) % invisible.size]
+    chars.insert(Int(insertion.place) % (chars.size + 1), range[Int(insertion.char) % range.size])
+  }
+
+  padded = chars.map(char => "{char}").join("")
+  with_tool(() => {
+    expect run_command("", input: padded) == run_command("", input: plain)
+  })
+}
+
+test "nor does one at any place in the last line" with scenarios {
+  last = each(last_lines)
+  with_tool(() => {
+    plain = run_command("", input: example_day + last)
+    for at in 0..=last.size {
+      char = invisible[at % invisible.size][0]
+      expect run_command("", input: "{example_day}{last[..at]}{char}{last[at..]}") == plain
+    }
+  })
+}
+
+const apostrophes: Str = "'\u{2018}\u{2019}\u{2bb}\u{2bc}`\u{b4}"
+const hyphens: Str = "-\u{2010}\u{2011}\u{2012}\u{2013}\u{2014}\u{2015}\u{2212}"
+
+// Types each apostrophe and hyphen in the way that `pick` chooses, out of so many. 0 is the plain
+// one.
+fn retyped(text: Str, pick: fn(Int) -> Int) -> Text {
+  var typed = ""
+  for char in text.chars {
+    var ways: List<Char> = [char]
+    for kind in [apostrophes, hyphens] {
+      if kind.char_list().has(char) { ways = kind.char_list() }
+    }
+
+    typed.push_char(ways[pick(ways.size)])
+  }
+
+  typed
+}
+
+test "how apostrophes and hyphens are typed changes no total and no message" with scenarios {
+  plain = (example_day + each(last_lines))
+    .replace("Ana", "'Ana-Mele O'Neil")
+    .replace("Ben", "Ana-Mele ONeil")
+    .replace("ewes", "2-tooths")
+  typed = retyped(plain, ways => Sim.below(ways))
+  with_tool(() => {
+    expected = run_command("", input: plain)
+    ran = run_command("", input: typed)
+    expect retyped(ran.stdout, _ => 0) == expected.stdout
+    expect retyped(ran.stderr, _ => 0) == expected.stderr
+    expect ran.exit_code == expected.exit_code
   })
 }
