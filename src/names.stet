@@ -19,11 +19,14 @@ pub fn parse(part: Str) -> Text {
   name
 }
 
-// Two spellings are one name if they have the same key, and names sort by their keys.
-pub fn key(name: Str) -> Text {
+// Two spellings are one name if they have the same key, and names sort by their keys. A name that's
+// a plain Text is a spelling.
+pub type Key = distinct Text
+
+pub fn key(name: Str) -> Key {
   var plain = ""
   for char in fold(name).chars { plain.push_char(plain_punctuation(char)) }
-  plain
+  Key(plain)
 }
 
 // name_key would turn ß into ss, so a colon stands in for it there. `parse` keeps colons out
@@ -44,20 +47,20 @@ fn plain_punctuation(char: Char) -> Char {
 }
 
 // The other names that shearers go by. Each one's key leads to the key of its shearer's own name.
-pub data Aliases { owners: Map<Text, Text> = Map() }
+pub data Aliases { owners: Map<Key, Key> = Map() }
 
 // Two names are one shearer if this gives them the same key.
-pub fn Aliases.shearer_key(self, name: Str) -> Text {
+pub fn Aliases.shearer_key(self, name: Str) -> Key {
   name_key = key(name)
   @owners.get(name_key) else name_key
 }
 
 // The first spelling of each name, so that "Ana" and "ANA" are one shearer.
-pub type Spellings { by_key: Map<Text, Text> }
+pub type Spellings { by_key: Map<Key, Text> }
   claim every filed_under, spelling in @by_key { key(spelling) == filed_under }
 
 pub spec fn Spellings.has(self, spelling: Text) -> Bool { @by_key.get(key(spelling)) == spelling }
-pub spec fn Spellings.has_key(self, name_key: Text) -> Bool { @by_key.has(name_key) }
+pub spec fn Spellings.has_key(self, name_key: Key) -> Bool { @by_key.has(name_key) }
 
 pub fn Spellings.new() -> Spellings { Spellings { by_key: Map() } }
 
@@ -67,7 +70,7 @@ pub fn Spellings.first(edit self, name: Str) -> Text {
     if (old self).has(earlier) { @has(earlier) }
   }
 
-  claim every other: Text {
+  claim every other: Key {
     @has_key(other) == ((old self).has_key(other) or other == key(name))
   }
 
@@ -75,4 +78,4 @@ pub fn Spellings.first(edit self, name: Str) -> Text {
 }
 
 // Returns the first spelling of the name with this key, or none if it hasn't been seen.
-pub fn Spellings.find(self, name_key: Str) -> Text? { @by_key.get(name_key) }
+pub fn Spellings.find(self, name_key: Key) -> Text? { @by_key.get(name_key) }

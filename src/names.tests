@@ -43,7 +43,7 @@ test "a name keeps its first spelling" {
 }
 
 test "a shearer keeps the first of their names that the sheet uses, and a class is never renamed" {
-  aliases = Aliases { owners: Map.of_pairs([("annie", "ana"), ("nan", "ana")]) }
+  aliases = Aliases { owners: Map.of_pairs([(key("Annie"), key("Ana")), (key("Nan"), key("Ana"))]) }
   text = """
     stand 1: shearer ANNIE, class Ana
     stand 1: shearer Ben, class Annie
@@ -158,7 +158,7 @@ test "Stanďa is one shearer, with the accent joined or separate" with scenarios
 }
 
 // Returns none if the name is refused.
-fn parsed_key(name: Str) -> Text? {
+fn parsed_key(name: Str) -> Key? {
   parsed = parse("shearer {name}") catch _ { return none }
   key(parsed)
 }

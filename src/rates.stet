@@ -1,11 +1,11 @@
 // Reads the whole file of rates, and says what each shearer is paid for each class.
 import ./board { Account }
-import ./names { Aliases, Spellings }
+import ./names { Aliases, Key, Spellings }
 import ./rate_line { Rate, RateLine }
 import ./text_file { Mistake, Refused }
 
-// What a rate is for, by the keys of the names. A class rate has no shearer.
-data Scope { shearer: Text?, class: Text }
+// What a rate is for. A class rate has no shearer.
+data Scope { shearer: Key?, class: Key }
 
 // A rate, the line that gives it, and the class as that line spells it.
 data Listed { rate: Rate, line: Int, class: Text }
@@ -48,15 +48,15 @@ pub fn Rates.terms(self, account: Account) -> Terms? {
   Terms { account: Account { shearer, class }, rate: listed.rate }
 }
 
-// The line gives a shearer's own rate for the class with this key, which has no class rate.
-spec fn Rates.has_only_own_rate(self, line: Int, class: Text) -> Bool {
+// The line gives a shearer's own rate for the class, which has no class rate.
+spec fn Rates.has_only_own_rate(self, line: Int, class: Key) -> Bool {
   not @by_scope.has(Scope { shearer: none, class })
     and any scope, listed in @by_scope { listed.line == line and scope.class == class }
 }
 
 // The line's rate is for a class that's named nowhere else but in own rates.
 pub spec fn Rates.is_stray(self, line: Int, worked: [Text]) -> Bool {
-  any class: Text {
+  any class: Key {
     @has_only_own_rate(line, class) and every each in worked { names.key(each) != class }
   }
 }
@@ -95,18 +95,18 @@ pub proof fn terms_follow_names(agreed: Rates, one: Account, other: Account) {
   }
 }
 
-// The line puts the shearer who has this key in the crew.
-spec fn lists(line: RateLine, key: Text) -> Bool {
+// The line puts the shearer in the crew.
+spec fn lists(line: RateLine, key: Key) -> Bool {
   line.shearer is some(name) and names.key(name) == key
 }
 
-// The key of the other name that the line gives to its shearer.
-spec fn alias_on(line: RateLine) -> Text? {
+// The other name that the line gives to its shearer.
+spec fn alias_on(line: RateLine) -> Key? {
   if line.shearer is not none and line.alias is some(alias) { names.key(alias) } else { none }
 }
 
-// The name is that of this shearer in the crew, or a line gives it to them. Both are keys.
-spec fn stands_for(lines: [RateLine], name: Text, shearer: Text) -> Bool {
+// The name is that of this shearer in the crew, or a line gives it to them.
+spec fn stands_for(lines: [RateLine], name: Key, shearer: Key) -> Bool {
   any line in lines {
     lists(line, shearer) and (name == shearer or alias_on(line) == name)
   }
@@ -138,9 +138,8 @@ spec fn is_second_rate(lines: [RateLine], at: Int) -> Bool {
   0 <= at < lines.size and scope_on(lines[at]) is some(scope) and is_priced(lines[..at], scope)
 }
 
-// The shearer is in the crew, and this is their own rate, or the class's if they have none. The
-// names are keys.
-spec fn is_due(lines: [RateLine], shearer: Text, class: Text, rate: Rate) -> Bool {
+// The shearer is in the crew, and this is their own rate, or the class's if they have none.
+spec fn is_due(lines: [RateLine], shearer: Key, class: Key, rate: Rate) -> Bool {
   own = Scope { shearer, class }
   scope = if is_priced(lines, own) { own } else { Scope { shearer: none, class } }
   (any line in lines { lists(line, shearer) })
@@ -217,7 +216,7 @@ fn collect(lines: [RateLine]) -> (Rates, List<Mistake>) {
   // With no mistakes, a name is taken for the shearer that it stands for, so there's one at most.
   claim if result.1.is_empty() {
     every name: Text {
-      every shearer: Text {
+      every shearer: Key {
         stands_for(lines, names.key(name), shearer)
           == (result.0.is_in_crew(name) and result.0.aliases.shearer_key(name) == shearer)
       }
@@ -255,7 +254,7 @@ fn collect(lines: [RateLine]) -> (Rates, List<Mistake>) {
   // With no mistakes, the rates know each line whose class has own rates alone.
   claim if result.1.is_empty() {
     every line: Int {
-      every class: Text {
+      every class: Key {
         result.0.has_only_own_rate(line, class)
           == (1 <= line <= lines.size
             and scope_on(lines[line - 1])?.class == class
@@ -267,7 +266,7 @@ fn collect(lines: [RateLine]) -> (Rates, List<Mistake>) {
   var crew = Spellings(), classes = Spellings(), by_scope = Map<Scope, Listed>()
   var mistakes = List<Mistake>()
   for index, line in lines {
-    invariant every key: Text {
+    invariant every key: Key {
       crew.has_key(key) == any earlier in lines[..index] { lists(earlier, key) }
     }
 
@@ -306,8 +305,8 @@ fn collect(lines: [RateLine]) -> (Rates, List<Mistake>) {
   }
 
   (aliases, taken) = collect_aliases(lines, crew)
-  prove every name: Text {
-    every shearer: Text {
+  prove every name: Key {
+    every shearer: Key {
       if taken.is_empty() and stands_for(lines, name, shearer) {
         (aliases.owners.get(name) else name) == shearer
       }
@@ -321,7 +320,7 @@ fn collect(lines: [RateLine]) -> (Rates, List<Mistake>) {
 
 // Each other name on these lines leads to a shearer that one of them gives it to, and no more do.
 spec fn are_given_by(aliases: Aliases, lines: [RateLine]) -> Bool {
-  every alias: Text {
+  every alias: Key {
     match aliases.owners.get(alias) {
       some(shearer) => any line in lines { alias_on(line) == alias and lists(line, shearer) }
       none => every line in lines { alias_on(line) != alias }
@@ -329,7 +328,7 @@ spec fn are_given_by(aliases: Aliases, lines: [RateLine]) -> Bool {
   }
 }
 
-proof fn name_leads_to_its_shearer(lines: [RateLine], aliases: Aliases, name: Text, shearer: Text) {
+proof fn name_leads_to_its_shearer(lines: [RateLine], aliases: Aliases, name: Key, shearer: Key) {
   require every at in 0..lines.size { not gives_taken_name(lines, at) }
   require are_given_by(aliases, lines) and stands_for(lines, name, shearer)
   claim (aliases.owners.get(name) else name) == shearer
@@ -347,7 +346,7 @@ proof fn name_leads_to_its_shearer(lines: [RateLine], aliases: Aliases, name: Te
 
 // This needs the whole crew, since a later line may list somebody by a name that's given here.
 fn collect_aliases(lines: [RateLine], crew: Spellings) -> (Aliases, List<Mistake>) {
-  proved require every key: Text {
+  proved require every key: Key {
     crew.has_key(key) == any line in lines { lists(line, key) }
   }
 
@@ -360,7 +359,7 @@ fn collect_aliases(lines: [RateLine], crew: Spellings) -> (Aliases, List<Mistake
 
   claim are_given_by(result.0, lines)
 
-  var aliases = Aliases {}, given_to = Map<Text, List<Owner>>(), mistakes = List<Mistake>()
+  var aliases = Aliases {}, given_to = Map<Key, List<Owner>>(), mistakes = List<Mistake>()
   for index, line in lines {
     invariant are_given_by(aliases, lines[..index])
     invariant every key, kept in given_to {

@@ -54,5 +54,5 @@ fn describe_figure(figure: Figure) -> Text {
 
 fn in_order(accounts: [Account]) -> List<Account> {
   keyed = accounts.map(each => (names.key(each.shearer), names.key(each.class), each))
-  keyed.sorted_by(each => (each.0[..], each.1[..])).map(each => each.2)
+  keyed.sorted_by(each => (Str(each.0), Str(each.1))).map(each => each.2)
 }

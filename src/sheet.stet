@@ -120,7 +120,7 @@ fn parse_lines(texts: [[u8]], aliases: Aliases) -> Sheet {
   }
 
   var entries = List<Entry>(), last_run_line = 0, mistakes = List<Mistake>()
-  var shearers = Map<Text, Text>(), classes = Spellings()
+  var shearers = Map<names.Key, Text>(), classes = Spellings()
   for index, text in texts {
     invariant every at in 0..index {
       if line.parse(texts[at]) returns :record(written) {
