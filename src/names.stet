@@ -55,27 +55,32 @@ pub fn Aliases.shearer_key(self, name: Str) -> Key {
   @owners.get(name_key) else name_key
 }
 
-// The first spelling of each name, so that "Ana" and "ANA" are one shearer.
+// The first spelling that was seen with each key, so that "Ana" and "ANA" are one shearer.
 pub type Spellings { by_key: Map<Key, Text> }
-  claim every filed_under, spelling in @by_key { key(spelling) == filed_under }
-
-pub spec fn Spellings.has(self, spelling: Text) -> Bool { @by_key.get(key(spelling)) == spelling }
-pub spec fn Spellings.has_key(self, name_key: Key) -> Bool { @by_key.has(name_key) }
 
 pub fn Spellings.new() -> Spellings { Spellings { by_key: Map() } }
 
-pub fn Spellings.first(edit self, name: Str) -> Text {
-  claim key(result) == key(name) and @has(result)
-  claim every earlier: Text {
-    if (old self).has(earlier) { @has(earlier) }
+// Returns none if the key hasn't been seen.
+pub fn Spellings.find(self, name_key: Key) -> Text? { @by_key.get(name_key) }
+
+// Returns the key's first spelling, which is this one if the key is new.
+pub fn Spellings.first(edit self, take name_key: Key, spelling: Str) -> Text {
+  claim result == ((old self).find(name_key) else spelling)
+  claim every each: Key {
+    @find(each) == if each == name_key { result } else { (old self).find(each) }
   }
 
-  claim every other: Key {
-    @has_key(other) == ((old self).has_key(other) or other == key(name))
-  }
-
-  @by_key.get_or_insert(key(name), name)
+  @by_key.get_or_insert(name_key, spelling)
 }
 
-// Returns the first spelling of the name with this key, or none if it hasn't been seen.
-pub fn Spellings.find(self, name_key: Key) -> Text? { @by_key.get(name_key) }
+pub spec fn Spellings.has(self, name_key: Key) -> Bool { @by_key.has(name_key) }
+
+// Each spelling is filed under its own key.
+pub spec fn Spellings.are_by_key(self) -> Bool {
+  every filed_under, spelling in @by_key { key(spelling) == filed_under }
+}
+
+// Each spelling is filed under the key of the shearer who goes by it.
+pub spec fn Spellings.are_by_shearer(self, aliases: Aliases) -> Bool {
+  every filed_under, spelling in @by_key { aliases.shearer_key(spelling) == filed_under }
+}

@@ -19,6 +19,7 @@ pub type Rates {
   classes: Spellings,
   by_scope: Map<Scope, Listed>,
 }
+  claim @crew.are_by_key() and @classes.are_by_key()
 
 // A shearer and a class as the rates first spell them, and the rate that applies.
 pub data Terms { account: Account, rate: Rate }
@@ -267,15 +268,16 @@ fn collect(lines: [RateLine]) -> (Rates, List<Mistake>) {
   var mistakes = List<Mistake>()
   for index, line in lines {
     invariant every key: Key {
-      crew.has_key(key) == any earlier in lines[..index] { lists(earlier, key) }
+      crew.has(key) == any earlier in lines[..index] { lists(earlier, key) }
     }
 
+    invariant crew.are_by_key() and classes.are_by_key()
     invariant every each: Scope { by_scope.has(each) == is_priced(lines[..index], each) }
     invariant every each, listed in by_scope {
       1 <= listed.line <= index
         and scope_on(lines[listed.line - 1]) == each
         and lines[listed.line - 1].price?.rate == listed.rate
-        and classes.has_key(each.class)
+        and classes.has(each.class)
     }
 
     invariant every at in 0..index {
@@ -291,9 +293,9 @@ fn collect(lines: [RateLine]) -> (Rates, List<Mistake>) {
       }
     }
 
-    if line.shearer is some(name) { _ = crew.first(name) }
+    if line.shearer is some(name) { _ = crew.first(names.key(name), name) }
     price = line.price else continue
-    _ = classes.first(price.class)
+    _ = classes.first(names.key(price.class), price.class)
 
     scope = scope_of(line.shearer, price.class)
     if by_scope.get(scope) is some(first) {
@@ -347,7 +349,7 @@ proof fn name_leads_to_its_shearer(lines: [RateLine], aliases: Aliases, name: Ke
 // This needs the whole crew, since a later line may list somebody by a name that's given here.
 fn collect_aliases(lines: [RateLine], crew: Spellings) -> (Aliases, List<Mistake>) {
   proved require every key: Key {
-    crew.has_key(key) == any line in lines { lists(line, key) }
+    crew.has(key) == any line in lines { lists(line, key) }
   }
 
   claim every mistake in result.1 { gives_taken_name(lines, mistake.line - 1) }

@@ -120,7 +120,7 @@ fn parse_lines(texts: [[u8]], aliases: Aliases) -> Sheet {
   }
 
   var entries = List<Entry>(), last_run_line = 0, mistakes = List<Mistake>()
-  var shearers = Map<names.Key, Text>(), classes = Spellings()
+  var shearers = Spellings(), classes = Spellings()
   for index, text in texts {
     invariant every at in 0..index {
       if line.parse(texts[at]) returns :record(written) {
@@ -130,10 +130,11 @@ fn parse_lines(texts: [[u8]], aliases: Aliases) -> Sheet {
       }
     }
 
-    invariant every key, name in shearers { aliases.shearer_key(name) == key }
+    invariant shearers.are_by_shearer(aliases) and classes.are_by_key()
     invariant every entry in entries {
-      (if entry.record.holder is :shearer(name) { shearers.get(aliases.shearer_key(name)) == name })
-        and (if entry.record.class is some(name) { classes.has(name) })
+      (if entry.record.holder is :shearer(name) {
+        shearers.find(aliases.shearer_key(name)) == name
+      }) and (if entry.record.class is some(name) { classes.find(names.key(name)) == name })
     }
 
     invariant last_line(entries) <= index and 0 <= last_run_line <= index
@@ -154,10 +155,10 @@ fn parse_lines(texts: [[u8]], aliases: Aliases) -> Sheet {
       :record(written) => {
         var record = written
         if written.holder is :shearer(name) {
-          record.holder = :shearer(shearers.get_or_insert(aliases.shearer_key(name), name))
+          record.holder = :shearer(shearers.first(aliases.shearer_key(name), name))
         }
 
-        if written.class is some(name) { record.class = classes.first(name) }
+        if written.class is some(name) { record.class = classes.first(names.key(name), name) }
         opens_run = last_run_line > (entries.last()?.line else 0)
         entries.push(Entry { line: index + 1, record, opens_run })
       }
