@@ -2,10 +2,13 @@
 import ./board { Account }
 import ./names { Aliases, Key, Spellings }
 import ./rate_line { Rate, RateLine }
+import ./rate_rules {
+  alias_on, gives_taken_name, is_due, is_priced, is_second_rate, lists, scope_on, stands_for,
+}
 import ./text_file { Mistake, Refused }
 
 // What a rate is for. A class rate has no shearer.
-data Scope { shearer: Key?, class: Key }
+pub data Scope { shearer: Key?, class: Key }
 
 // A rate, the line that gives it, and the class as that line spells it.
 data Listed { rate: Rate, line: Int, class: Text }
@@ -94,57 +97,6 @@ pub proof fn terms_follow_names(agreed: Rates, one: Account, other: Account) {
   claim if agreed.terms(one)?.account == agreed.terms(other)?.account {
     agreed.terms(one) == agreed.terms(other)
   }
-}
-
-// The line puts the shearer in the crew.
-spec fn lists(line: RateLine, key: Key) -> Bool {
-  line.shearer is some(name) and names.key(name) == key
-}
-
-// The other name that the line gives to its shearer.
-spec fn alias_on(line: RateLine) -> Key? {
-  if line.shearer is not none and line.alias is some(alias) { names.key(alias) } else { none }
-}
-
-// The name is that of this shearer in the crew, or a line gives it to them.
-spec fn stands_for(lines: [RateLine], name: Key, shearer: Key) -> Bool {
-  any line in lines {
-    lists(line, shearer) and (name == shearer or alias_on(line) == name)
-  }
-}
-
-// The line's other name is in the crew, or was given to a different shearer on an earlier line.
-spec fn gives_taken_name(lines: [RateLine], at: Int) -> Bool {
-  if not (0 <= at < lines.size) { return false }
-  shearer = lines[at].shearer else return false
-  alias = alias_on(lines[at]) else return false
-  (any line in lines { lists(line, alias) })
-    or (any line in lines[..at] {
-      alias_on(line) == alias and not lists(line, names.key(shearer))
-    })
-}
-
-// What the line gives a rate for.
-spec fn scope_on(line: RateLine) -> Scope? {
-  price = line.price else return none
-  name = line.shearer else return Scope { shearer: none, class: names.key(price.class) }
-  Scope { shearer: names.key(name), class: names.key(price.class) }
-}
-
-spec fn is_priced(lines: [RateLine], scope: Scope) -> Bool {
-  any line in lines { scope_on(line) == scope }
-}
-
-spec fn is_second_rate(lines: [RateLine], at: Int) -> Bool {
-  0 <= at < lines.size and scope_on(lines[at]) is some(scope) and is_priced(lines[..at], scope)
-}
-
-// The shearer is in the crew, and this is their own rate, or the class's if they have none.
-spec fn is_due(lines: [RateLine], shearer: Key, class: Key, rate: Rate) -> Bool {
-  own = Scope { shearer, class }
-  scope = if is_priced(lines, own) { own } else { Scope { shearer: none, class } }
-  (any line in lines { lists(line, shearer) })
-    and (any line in lines { scope_on(line) == scope and line.price?.rate == rate })
 }
 
 // Fails with every line that can't be understood, or that gives a second rate or a name that's
