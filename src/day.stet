@@ -20,7 +20,7 @@ spec fn gap_at(entries: [Entry], at: Int, agreed: Rates) -> Gap? {
   if not (0 <= at < entries.size) { return none }
   stand = entries[at].record.stand
   shearer = rules.shearer_on(entries[..at + 1], stand) else return none
-  if not agreed.is_in_crew(shearer) { return :not_in_crew(shearer) }
+  if not agreed.crew.has(shearer) { return :not_in_crew(shearer) }
 
   class = rules.class_on(entries[..at + 1], stand) else return none
   account = Account { shearer, class }
@@ -99,7 +99,7 @@ fn first_gaps(entries: [Entry], agreed: Rates) -> Map<Gap, Int> {
 
 fn find_gap(holder: Text?, class: Text?, agreed: Rates) -> Gap? {
   shearer = try holder
-  if not agreed.is_in_crew(shearer) { return :not_in_crew(shearer) }
+  if not agreed.crew.has(shearer) { return :not_in_crew(shearer) }
 
   account = Account { shearer, class: try class }
   if agreed.terms(account) is none { :no_rate(account) } else { none }

@@ -218,7 +218,7 @@ fn read_day(file: cli.FileOrDash?, agreed: Rates, edit seen: Seen) -> Day? {
 // Reports the sheet's problems, or else reports its mistakes and returns none.
 fn settle_day(name: Str, bytes: [u8], agreed: Rates) -> Day? {
   // The sheet is settled with each shearer's names taken as one, as the rates give them.
-  claim before sheet.parse(parsed, aliases) { parsed == bytes and aliases == agreed.aliases }
+  claim before sheet.parse(parsed, aliases) { parsed == bytes and aliases == agreed.crew.aliases }
   claim before day.settle(_, written, _) { last sheet.parse returned parsed and written == parsed }
 
   // The boss is told of every problem, with its sheet's name.
@@ -226,7 +226,7 @@ fn settle_day(name: Str, bytes: [u8], agreed: Rates) -> Day? {
     every problem in settled.problems { print_about(name, report.problem_message(problem)) called }
   }
 
-  settled = day.settle(name, sheet.parse(bytes, agreed.aliases), agreed) catch refused {
+  settled = day.settle(name, sheet.parse(bytes, agreed.crew.aliases), agreed) catch refused {
     print_mistakes(name, refused)
     return none
   }

@@ -21,7 +21,7 @@ test "a shearer's own rate wins over the class's, whatever the order of the line
   expect rates.rate("Cy", "rams") == 50_000
   expect rates.rate("Ana", "rams") is none
   expect rates.rate("Anna", "ewes") is none
-  expect rates.is_in_crew("Cy") and not rates.is_in_crew("ewes")
+  expect rates.crew.has("Cy") and not rates.crew.has("ewes")
 }
 
 test "names match as on a sheet, and are given as the rates first spell them" {
@@ -92,4 +92,4 @@ test "a name that's taken gets one message, in order with the other mistakes" {
   ]
 }
 
-test "empty rates are sound, and have no crew" { expect not parse("").is_in_crew("Ana") }
+test "empty rates are sound, and have no crew" { expect not parse("").crew.has("Ana") }
