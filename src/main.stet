@@ -132,7 +132,7 @@ fn print_pay(rates_file: cli.File, files: [cli.FileOrDash]) -> u8 {
   // Nobody is paid while an own rate is for a class that has no class rate and isn't worked.
   claim before pay.work_out(credits) {
     last read_rates returned some(given)
-      and every line: Int { not given.is_stray(line, classes_of(credits)) }
+      and every line: Int { not given.prices.is_stray(line, classes_of(credits)) }
   }
 
   // A job is refused just if its rates or one of its sheets are, or there's such an own rate.
@@ -186,10 +186,13 @@ fn read_rates(file: cli.File) -> Rates? {
 
 // Reports each own rate that's for a class which has no class rate, and none of these credits.
 fn has_stray_rates(file: cli.File, agreed: Rates, credits: [Credit]) -> Bool {
-  claim result == any line: Int { agreed.is_stray(line, classes_of(credits)) }
+  claim result == any line: Int { agreed.prices.is_stray(line, classes_of(credits)) }
 
-  mistakes = agreed.stray_rates(classes_of(credits))
-  prove if mistakes.first() is some(first) { agreed.is_stray(first.line, classes_of(credits)) }
+  mistakes = agreed.prices.stray_rates(classes_of(credits))
+  prove if mistakes.first() is some(first) {
+    agreed.prices.is_stray(first.line, classes_of(credits))
+  }
+
   print_mistakes(file.text(), Refused { mistakes })
   not mistakes.is_empty()
 }

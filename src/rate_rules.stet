@@ -1,8 +1,8 @@
 // What the lines of the rates mean, for the claims to refer to. These search the lines each time,
 // and share no code with the modules that collect them.
 import ./names { Key }
+import ./prices { Scope }
 import ./rate_line { Rate, RateLine }
-import ./rates { Scope }
 
 // The line puts the shearer in the crew.
 pub spec fn lists(line: RateLine, key: Key) -> Bool {
@@ -47,10 +47,14 @@ pub spec fn is_second_rate(lines: [RateLine], at: Int) -> Bool {
   0 <= at < lines.size and scope_on(lines[at]) is some(scope) and is_priced(lines[..at], scope)
 }
 
-// The shearer is in the crew, and this is their own rate, or the class's if they have none.
-pub spec fn is_due(lines: [RateLine], shearer: Key, class: Key, rate: Rate) -> Bool {
+// This is the shearer's own rate, or the class's if they have none.
+pub spec fn is_rate_for(lines: [RateLine], shearer: Key, class: Key, rate: Rate) -> Bool {
   own = Scope { shearer, class }
   scope = if is_priced(lines, own) { own } else { Scope { shearer: none, class } }
-  (any line in lines { lists(line, shearer) })
-    and (any line in lines { scope_on(line) == scope and line.price?.rate == rate })
+  any line in lines { scope_on(line) == scope and line.price?.rate == rate }
+}
+
+// The shearer is in the crew, and this is their rate for the class.
+pub spec fn is_due(lines: [RateLine], shearer: Key, class: Key, rate: Rate) -> Bool {
+  (any line in lines { lists(line, shearer) }) and is_rate_for(lines, shearer, class, rate)
 }

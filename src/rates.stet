@@ -1,26 +1,16 @@
 // Reads the whole file of rates, and says what each shearer is paid for each class.
 import ./board { Account }
 import ./crew { Crew }
-import ./names { Key, Spellings }
+import ./names
+import ./prices { Prices }
 import ./rate_line { Rate, RateLine }
-import ./rate_rules { gives_taken_name, is_due, is_priced, is_second_rate, scope_on, stands_for }
+import ./rate_rules { gives_taken_name, is_due, is_second_rate, stands_for }
 import ./text_file { Mistake, Refused }
 
-// What a rate is for. A class rate has no shearer.
-pub data Scope { shearer: Key?, class: Key }
-
-// A rate, the line that gives it, and the class as that line spells it.
-data Listed { rate: Rate, line: Int, class: Text }
-
-pub type Rates { pub readonly crew: Crew, classes: Spellings, by_scope: Map<Scope, Listed> }
-  claim @classes.are_by_key()
+pub data Rates { crew: Crew, prices: Prices }
 
 // A shearer and a class as the rates first spell them, and the rate that applies.
 pub data Terms { account: Account, rate: Rate }
-
-fn scope_of(shearer: Text?, class: Str) -> Scope {
-  Scope { shearer: shearer.map(name => names.key(name)), class: names.key(class) }
-}
 
 // The shearer may go by any of their names. Returns none if they aren't in the crew, or have no
 // rate for the class.
@@ -31,43 +21,9 @@ pub fn Rates.terms(self, account: Account) -> Terms? {
   }
 
   shearer_key = @crew.aliases.shearer_key(account.shearer)
-  class_key = names.key(account.class)
   shearer = try @crew.find(shearer_key)
-  class = try @classes.find(class_key)
-  own = @by_scope.get(Scope { shearer: shearer_key, class: class_key })
-  listed = try (own else @by_scope.get(Scope { shearer: none, class: class_key }))
-  Terms { account: Account { shearer, class }, rate: listed.rate }
-}
-
-// The line gives a shearer's own rate for the class, which has no class rate.
-spec fn Rates.has_only_own_rate(self, line: Int, class: Key) -> Bool {
-  not @by_scope.has(Scope { shearer: none, class })
-    and any scope, listed in @by_scope { listed.line == line and scope.class == class }
-}
-
-// The line's rate is for a class that's named nowhere else but in own rates.
-pub spec fn Rates.is_stray(self, line: Int, worked: [Text]) -> Bool {
-  any class: Key {
-    @has_only_own_rate(line, class) and every each in worked { names.key(each) != class }
-  }
-}
-
-// Takes the classes that anybody holds a stand under, on any of a job's sheets. An own rate for
-// another class that has no class rate is probably misspelled, and would underpay its shearer.
-pub fn Rates.stray_rates(self, worked: [Text]) -> List<Mistake> {
-  claim every line: Int {
-    @is_stray(line, worked) == any mistake in result { mistake.line == line }
-  }
-
-  keys = Set.of(worked.map(class => names.key(class)))
-  @by_scope.filter_map((scope, listed) => {
-    has_class_rate = @by_scope.has(Scope { shearer: none, class: scope.class })
-    if has_class_rate or keys.has(scope.class) { return none }
-
-    reason = "class {listed.class} has no class rate, and nobody holds a stand under it: "
-      + "is it misspelled?"
-    Mistake { line: listed.line, reason }
-  })
+  price = try @prices.find(shearer_key, names.key(account.class))
+  Terms { account: Account { shearer, class: price.class }, rate: price.rate }
 }
 
 spec fn is_same_name(one: Text, other: Text) -> Bool { names.key(one) == names.key(other) }
@@ -147,8 +103,9 @@ fn collect(lines: [RateLine]) -> (Rates, List<Mistake>) {
     }
   }
 
-  // The crew is the one that these lines list.
+  // The crew and the prices are those of these lines, so what's claimed of each holds here.
   claim identical(result.0.crew, crew.collect(lines).0)
+  claim identical(result.0.prices, prices.collect(lines).0)
 
   // The sheep shorn under a name are never paid to anybody else.
   claim if result.1.is_empty() {
@@ -173,60 +130,7 @@ fn collect(lines: [RateLine]) -> (Rates, List<Mistake>) {
     }
   }
 
-  // With no mistakes, the rates know each line whose class has own rates alone.
-  claim if result.1.is_empty() {
-    every line: Int {
-      every class: Key {
-        result.0.has_only_own_rate(line, class)
-          == (1 <= line <= lines.size
-            and scope_on(lines[line - 1])?.class == class
-            and not is_priced(lines, Scope { shearer: none, class }))
-      }
-    }
-  }
-
-  var classes = Spellings(), by_scope = Map<Scope, Listed>()
-  var mistakes = List<Mistake>()
-  for index, line in lines {
-    invariant classes.are_by_key()
-    invariant every each: Scope { by_scope.has(each) == is_priced(lines[..index], each) }
-    invariant every each, listed in by_scope {
-      1 <= listed.line <= index
-        and scope_on(lines[listed.line - 1]) == each
-        and lines[listed.line - 1].price?.rate == listed.rate
-        and classes.has(each.class)
-    }
-
-    invariant every at in 0..index {
-      if mistakes.is_empty() and scope_on(lines[at]) is some(each) {
-        by_scope.get(each)?.line == at + 1
-      }
-    }
-
-    invariant every mistake in mistakes { is_second_rate(lines, mistake.line - 1) }
-    invariant every at in 0..index {
-      if is_second_rate(lines, at) {
-        any mistake in mistakes { mistake.line == at + 1 }
-      }
-    }
-
-    price = line.price else continue
-    _ = classes.first(names.key(price.class), price.class)
-
-    scope = scope_of(line.shearer, price.class)
-    if by_scope.get(scope) is some(first) {
-      reason = second_rate_reason(line.shearer, price.class, first.line)
-      mistakes.push(Mistake { line: index + 1, reason })
-    } else {
-      by_scope[scope] = Listed { rate: price.rate, line: index + 1, class: price.class }
-    }
-  }
-
+  (priced, second_rates) = prices.collect(lines)
   (members, taken) = crew.collect(lines)
-  (Rates { crew: members, classes, by_scope }, mistakes + taken)
-}
-
-fn second_rate_reason(shearer: Text?, class: Str, first_line: Int) -> Text {
-  subject: Text = if shearer is some(name) { "{name} ({class})" } else { "class {class}" }
-  "{subject} already has a rate, on line {first_line}"
+  (Rates { crew: members, prices: priced }, second_rates + taken)
 }
