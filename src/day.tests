@@ -1,7 +1,8 @@
 import ./helpers { mistakes_in }
+import ./rates_file
 
 fn settle_text(bytes: [u8]) -> Day {
-  agreed = rates.parse("class ewes: 245.50\nshearer Ana\nshearer Ben, class rams: 500")
+  agreed = rates_file.parse("class ewes: 245.50\nshearer Ana\nshearer Ben, class rams: 500")
   settle("mon.txt", sheet.parse(bytes), agreed)
 }
 

@@ -8,6 +8,7 @@ import ./day { Credit, Day }
 import ./pay
 import ./pay_table
 import ./rates { Rates }
+import ./rates_file
 import ./report
 import ./sheet
 import ./tally
@@ -178,7 +179,7 @@ fn print_pay(rates_file: cli.File, files: [cli.FileOrDash]) -> u8 {
 // Returns none, once it has said why, if the rates can't be used.
 fn read_rates(file: cli.File) -> Rates? {
   bytes = try read_bytes(file.path())
-  rates.parse(bytes) catch refused {
+  rates_file.parse(bytes) catch refused {
     print_mistakes(file.text(), refused)
     return none
   }

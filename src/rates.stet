@@ -1,13 +1,13 @@
-// Reads the whole file of rates, and says what each shearer is paid for each class.
+// Says what each shearer is paid for each class.
 import ./board { Account }
 import ./crew { Crew }
 import ./names
 import ./prices { Prices }
 import ./rate_line { Rate, RateLine }
 import ./rate_rules { gives_taken_name, is_due, is_second_rate, stands_for }
-import ./text_file { Mistake, Refused }
+import ./text_file { Mistake }
 
-pub data Rates { crew: Crew, prices: Prices }
+pub type Rates { pub readonly crew: Crew, pub readonly prices: Prices }
 
 // A shearer and a class as the rates first spell them, and the rate that applies.
 pub data Terms { account: Account, rate: Rate }
@@ -42,56 +42,8 @@ pub proof fn terms_follow_names(agreed: Rates, one: Account, other: Account) {
   }
 }
 
-// Fails with every line that can't be understood, or that gives a second rate or a name that's
-// taken.
-pub fn parse(bytes: [u8]) -> Rates {
-  claim before collect(lines) { last parse_lines returned (parsed, _) and lines == parsed }
-  claim if succeeds {
-    last parse_lines returned (_, unreadable) and unreadable.is_empty()
-  }
-
-  claim if succeeds {
-    last collect returned (collected, repeated)
-      and repeated.is_empty()
-      and identical(result, collected)
-  }
-
-  (lines, unreadable) = parse_lines(text_file.lines(bytes))
-  (collected, repeated) = collect(lines)
-  mistakes = (unreadable + repeated).sorted_by(mistake => mistake.line)
-  if not mistakes.is_empty() { fail Refused { mistakes } }
-  collected
-}
-
-// A line that can't be understood is returned as a blank one, and as a mistake.
-fn parse_lines(texts: [[u8]]) -> (List<RateLine>, List<Mistake>) {
-  claim result.0.size == texts.size
-  claim every at, text in texts {
-    if rate_line.parse(text) returns line { result.0[at] == line }
-  }
-
-  claim every at, text in texts {
-    rate_line.parse(text) succeeds or any mistake in result.1 { mistake.line == at + 1 }
-  }
-
-  claim every mistake in result.1 {
-    1 <= mistake.line <= texts.size and rate_line.parse(texts[mistake.line - 1]) fails
-  }
-
-  var lines = List<RateLine>(), mistakes = List<Mistake>()
-  for index, text in texts {
-    line = rate_line.parse(text) catch e {
-      mistakes.push(Mistake { line: index + 1, reason: e.reason })
-      RateLine {}
-    }
-
-    lines.push(line)
-  }
-
-  (lines, mistakes)
-}
-
-fn collect(lines: [RateLine]) -> (Rates, List<Mistake>) {
+// Also returns the lines that clash with others, by giving a second rate or a name that's taken.
+pub fn collect(lines: [RateLine]) -> (Rates, List<Mistake>) {
   // The mistakes point to each second rate and each name that's taken, and to nothing else.
   claim every mistake in result.1 {
     is_second_rate(lines, mistake.line - 1) or gives_taken_name(lines, mistake.line - 1)

@@ -1,5 +1,6 @@
 import sim
 import ./helpers { mistakes_in }
+import ./rates_file { parse }
 
 fn Rates.rate(self, shearer: Str, class: Str) -> Rate? { @terms(Account { shearer, class })?.rate }
 
