@@ -51,20 +51,21 @@ A swap is two handovers, in either order, each with its own stand's reading:
 
 These are reported with their lines, and no totals are printed.
 
-- A line doesn't follow the grammar.
-- A shearer takes a stand that has no class, from that line or an earlier one.
-- A shearer is left on two stands. When one takes a second stand, the next line about either of the
-  two has to hand over or vacate the first, and has to come before they take a third and before the
-  next `run` line. So nobody may hold two stands when a run starts. Any `run` line counts, whatever
-  its number, even the sheet's first, and even if the counters haven't moved. Comments and other
-  stands' lines may come between the halves of a move. A move is reported once, at the line where
-  the second stand was taken.
-- A reset is written twice: a line reads above the figure that it resets to, changes neither shearer
-  nor class, and has the same reading and the same reset as its stand's previous line, with no `run`
-  line between. Each later line is reported. Show a real repeat by a plain reading between the two,
-  such as `stand 1: reads 0`.
-- A line is its stand's only one and names no shearer, even if it says `vacant`. Its stand's number
-  may be mistyped, or the sheet may not say who's there. A spare stand needs two lines, or none.
+- **An unreadable line.** A line doesn't follow the grammar.
+- **A missing class.** A shearer takes a stand that has no class, from that line or an earlier one.
+- **An unfinished move.** A shearer is left on two stands. When one takes a second stand, the next
+  line about either of the two has to hand over or vacate the first, and has to come before they take
+  a third and before the next `run` line. So nobody may hold two stands when a run starts. Any `run`
+  line counts, whatever its number, even the sheet's first, and even if the counters haven't moved.
+  Comments and other stands' lines may come between the halves of a move. A move is reported once, at
+  the line where the second stand was taken.
+- **A doubled reset.** A line reads above the figure that it resets to, changes neither shearer nor
+  class, and has the same reading and the same reset as its stand's previous line, with no `run` line
+  between. Each later line is reported. Show a real repeat by a plain reading between the two, such as
+  `stand 1: reads 0`.
+- **A lone line.** A line is its stand's only one and names no shearer, even if it says `vacant`. Its
+  stand's number may be mistyped, or the sheet may not say who's there. A spare stand needs two lines,
+  or none.
 
 ## Problems that withhold totals
 
@@ -99,8 +100,8 @@ line, and the totals that it doesn't affect are still printed.
   comma, lists one shearer with a long name.
 - Any other line is a mistake. So is a second rate for the same class, or for the same shearer and
   class, even an equal one.
-- A line with `also` is a mistake if its other name is itself in the crew, by that line or any other,
-  or was given to a different shearer on an earlier line.
+- A line with `also` is a mistake if its other name is taken: it's itself in the crew, by that line or
+  any other, or was given to a different shearer on an earlier line.
 
 # A job
 
@@ -117,6 +118,6 @@ These refuse the whole job:
   class that they have no rate for, even if the total is 0 or withheld. Each such shearer, or shearer
   and class, is reported at the sheet's first line where it happens.
 - Two sheets have the same name or the same bytes, since a day would be paid twice.
-- A shearer's own rate is for a class that has no class rate, and that nobody holds a stand under on
-  any of the sheets. Each such line of the rates is reported with its class, after the sheets'
-  problems, but only when nothing else refuses the job.
+- A shearer's own rate is **stray**: it's for a class that has no class rate, and that nobody holds
+  a stand under on any of the sheets. Each such line of the rates is reported with its class, after
+  the sheets' problems, but only when nothing else refuses the job.

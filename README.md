@@ -52,7 +52,7 @@ them:
   about its stand between.
 - A copy of a stand's last handover. It counts as the closing reading, so the newcomer gets 0.
 - A line that's put on another stand that's in use, or on a mistyped stand that has another line. A
-  stray line is only refused if it's its stand's only one.
+  lone line is only refused if it's its stand's only one.
 - With `--pay`, an own rate that's put under the wrong shearer, or under another real class. It's only
   refused if its class has no class rate, and nobody worked it.
 

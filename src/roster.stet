@@ -1,4 +1,4 @@
-// Checks that a sheet says who is at each stand, and what they're shearing.
+// Follows which stand each shearer holds, to find the moves that leave somebody on two.
 import ./board { Step }
 import ./rules
 import ./sheet { Entry }
@@ -18,13 +18,14 @@ type Roster {
 // the one that a move will be if it isn't finished.
 spec fn Roster.is_true(self, entries: [Entry], at: Int) -> Bool {
   0 <= at <= entries.size
-    and (every mistake in @mistakes { rules.is_bad_take_line(entries, mistake.line) })
+    and (every mistake in @mistakes { rules.is_unfinished_move_line(entries, mistake.line) })
     and (every shearer, stand in @stands { rules.shearer_on(entries[..at], stand) == shearer })
     and (every shearer, move in @moves {
       move.from != move.to
         and @stands.get(shearer) == move.to
         and rules.shearer_on(entries[..at], move.from) == shearer
-        and (will_finish(entries, at, shearer, move) or rules.is_bad_take_line(entries, move.line))
+        and (will_finish(entries, at, shearer, move)
+          or rules.is_unfinished_move_line(entries, move.line))
     })
 }
 
@@ -46,23 +47,23 @@ spec fn will_finish(entries: [Entry], at: Int, shearer: Text, move: Move) -> Boo
   rules.is_move_finished(entries, at, shearer, move.from, move.to)
 }
 
-// Returns the mistakes in the order of their lines.
-pub fn mistakes(steps: [Step], entries: ProofOnly<[Entry]>) -> List<Mistake> {
+pub fn unfinished_moves(steps: [Step], entries: ProofOnly<[Entry]>) -> List<Mistake> {
   proved require board.is_replay(steps, entries)
-  claim result.is_empty() == every at in 0..entries.size { not rules.is_bad_take(entries, at) }
-  claim every mistake in result { rules.is_bad_take_line(entries, mistake.line) }
+  claim result.is_empty()
+    == every at in 0..entries.size { not rules.is_unfinished_move(entries, at) }
+  claim every mistake in result { rules.is_unfinished_move_line(entries, mistake.line) }
 
   var roster = Roster {}
   for at, step in steps {
     invariant roster.is_true(entries, at) and roster.knows_every_holder(entries, at)
     invariant if roster.is_clear(entries, at) {
-      every earlier in 0..at { not rules.is_bad_take(entries, earlier) }
+      every earlier in 0..at { not rules.is_unfinished_move(entries, earlier) }
     }
 
     roster.follow(step, entries, proof_only(at))
   }
 
-  (roster.mistakes + roster.moves.map(unfinished)).sorted_by(mistake => mistake.line)
+  roster.mistakes + roster.moves.map(unfinished)
 }
 
 fn Roster.follow(edit self, step: Step, entries: ProofOnly<[Entry]>, at: ProofOnly<Int>) {
@@ -71,7 +72,7 @@ fn Roster.follow(edit self, step: Step, entries: ProofOnly<[Entry]>, at: ProofOn
   claim @is_true(entries, at + 1)
   claim @knows_every_holder(entries, at + 1)
   claim if @is_clear(entries, at + 1) { (old self).is_clear(entries, at) }
-  claim if @is_clear(entries, at + 1) { not rules.is_bad_take(entries, at) }
+  claim if @is_clear(entries, at + 1) { not rules.is_unfinished_move(entries, at) }
 
   if step.opens_run { @start_run() }
   if step.before.shearer is some(shearer) { @follow_holder(shearer, step) }
@@ -100,12 +101,6 @@ fn Roster.follow_holder(edit self, shearer: Str, step: Step) {
 
 fn Roster.arrive(edit self, shearer: Str, step: Step) {
   stand = step.record.stand
-  if step.after.class is none {
-    reason =
-      "{shearer} takes stand {stand}, which has no class yet: add one, as in \", class ewes\""
-    @mistakes.push(Mistake { line: step.line, reason })
-  }
-
   if @stands.get(shearer) is some(from) {
     if @moves.get(shearer) is some(earlier) { @mistakes.push(unfinished(shearer, earlier)) }
     @moves[shearer] = Move { line: step.line, from, to: stand }
@@ -119,18 +114,6 @@ fn unfinished(shearer: Str, move: Move) -> Mistake {
     + "the next line about either stand must hand over or vacate stand {move.from} "
     + "before the next run starts"
   Mistake { line: move.line, reason }
-}
-
-// No sheep go uncredited for want of a class.
-pub proof fn held_stand_has_class(entries: [Entry], at: Int, stand: Int) {
-  require rules.has_no_mistake(entries) and 0 <= at <= entries.size
-  require rules.shearer_on(entries[..at], stand) is not none
-  claim rules.class_on(entries[..at], stand) is not none
-  decreases at
-
-  if rules.shearer_on(entries[..at - 1], stand) is not none {
-    held_stand_has_class(entries, at - 1, stand)
-  }
 }
 
 // While a shearer has two stands, a line about one of them takes them off it, no run starts, and

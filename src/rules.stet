@@ -276,21 +276,27 @@ pub spec fn is_move_finished(entries: [Entry], at: Int, shearer: Text, from: Int
   is_move_finished(entries, at + 1, shearer, from, to)
 }
 
-// A shearer takes a stand that has no class, or takes one and is left on another too.
-pub spec fn is_bad_take(entries: [Entry], at: Int) -> Bool {
+// A shearer takes a stand that has no class.
+pub spec fn is_missing_class(entries: [Entry], at: Int) -> Bool {
   if not (0 <= at < entries.size) { return false }
   stand = entries[at].record.stand
   shearer = shearer_on(entries[..at + 1], stand) else return false
-  is_left_on_another = any from: Int {
+  takes(entries, at, shearer) and class_on(entries[..at + 1], stand) is none
+}
+
+// A shearer takes a stand, and is left on another too.
+pub spec fn is_unfinished_move(entries: [Entry], at: Int) -> Bool {
+  if not (0 <= at < entries.size) { return false }
+  stand = entries[at].record.stand
+  shearer = shearer_on(entries[..at + 1], stand) else return false
+  takes(entries, at, shearer) and any from: Int {
     shearer_on(entries[..at], from) == shearer
       and not is_move_finished(entries, at + 1, shearer, from, stand)
   }
-
-  takes(entries, at, shearer) and (class_on(entries[..at + 1], stand) is none or is_left_on_another)
 }
 
-pub spec fn is_bad_take_line(entries: [Entry], line: Int) -> Bool {
-  any at, entry in entries { entry.line == line and is_bad_take(entries, at) }
+pub spec fn is_unfinished_move_line(entries: [Entry], line: Int) -> Bool {
+  any at, entry in entries { entry.line == line and is_unfinished_move(entries, at) }
 }
 
 // The position of the last entry about the stand, unless a later entry opens a run.
@@ -318,24 +324,28 @@ pub spec fn is_doubled_reset(entries: [Entry], at: Int) -> Bool {
 }
 
 // No other entry is about this one's stand.
-pub spec fn is_alone(entries: [Entry], at: Int) -> Bool {
+pub spec fn is_only_line(entries: [Entry], at: Int) -> Bool {
   0 <= at < entries.size and every other, entry in entries {
     other == at or entry.record.stand != entries[at].record.stand
   }
 }
 
-pub spec fn is_stray(entries: [Entry], at: Int) -> Bool {
-  is_alone(entries, at) and entries[at].record.holder is not :shearer(_)
+pub spec fn is_lone_line(entries: [Entry], at: Int) -> Bool {
+  is_only_line(entries, at) and entries[at].record.holder is not :shearer(_)
 }
 
 // A stand's only entry, if it names a shearer, starts a count that no reading closes.
-pub proof fn lone_line_is_noticed(written: Sheet, at: Int) {
-  require is_alone(written.entries, at)
+pub proof fn only_line_is_noticed(written: Sheet, at: Int) {
+  require is_only_line(written.entries, at)
   claim is_mistaken(written.entries, at) or is_unclosed(written, written.entries[at].record.stand)
 }
 
+// The entry has one of the mistakes that FORMAT.md lists, by the same names.
 pub spec fn is_mistaken(entries: [Entry], at: Int) -> Bool {
-  is_bad_take(entries, at) or is_doubled_reset(entries, at) or is_stray(entries, at)
+  is_missing_class(entries, at)
+    or is_unfinished_move(entries, at)
+    or is_doubled_reset(entries, at)
+    or is_lone_line(entries, at)
 }
 
 pub spec fn is_mistaken_line(entries: [Entry], line: Int) -> Bool {

@@ -34,7 +34,7 @@ pub fn with_slips(written: [Written], slips: [(u8, Slip)]) -> List<Written> {
   flawed
 }
 
-fn is_stray(written: [Written], at: Int) -> Bool {
+fn is_lone_line(written: [Written], at: Int) -> Bool {
   :note(note) = written[at] else return false
   notes_on(written, [note.stand]) == [note] and not line_text(written[at]).contains("shearer")
 }
@@ -44,7 +44,7 @@ pub fn mistaken_lines(written: [Written]) -> List<Int> {
   kept = written.map(each => if line_text(each) == "" { Written.blank } else { each })
   List
     .filled_by(kept.size, at => at + 1)
-    .filter(line => is_doubled_reset(kept, line - 1) or is_stray(kept, line - 1))
+    .filter(line => is_doubled_reset(kept, line - 1) or is_lone_line(kept, line - 1))
 }
 
 // Returns the stand's last figure on these lines, with how a message says where it's from.

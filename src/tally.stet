@@ -1,10 +1,10 @@
 // Credits each rise in a counter to an account, and withholds the totals that are in doubt.
 import ./board { Account, Step }
+import ./mistakes
 import ./problems { Problem }
 import ./roster
 import ./rules
 import ./sheet { Entry, Sheet }
-import ./slips
 import ./text_file { Refused }
 
 // A withheld total has the lines of its problems and no number, so a report can't show one.
@@ -94,7 +94,7 @@ pub fn settle(written: Sheet) -> Tally {
 
   // No line vanishes. It takes two to count a sheep, so a stand with one can't pass in silence.
   claim if succeeds and result.problems.is_empty() {
-    every at in 0..written.entries.size { not rules.is_alone(written.entries, at) }
+    every at in 0..written.entries.size { not rules.is_only_line(written.entries, at) }
   }
 
   // No problem is reported where there's none, or names a total that it doesn't put in doubt.
@@ -141,12 +141,8 @@ pub fn settle(written: Sheet) -> Tally {
   }
 
   steps = board.replay(written.entries)
-  mistakes = roster.mistakes(steps, proof_only(written.entries))
-    + slips.doubled_resets(steps, proof_only(written.entries))
-    + slips.stray_lines(written.entries)
-  if not mistakes.is_empty() {
-    fail Refused { mistakes: mistakes.sorted_by(each => each.line) }
-  }
+  refusing = mistakes.find(steps, written.entries)
+  if not refusing.is_empty() { fail Refused { mistakes: refusing } }
 
   prove every at in 0..=written.entries.size {
     if at == written.entries.size or written.entries[at].opens_run {
@@ -174,11 +170,11 @@ pub fn settle(written: Sheet) -> Tally {
   }
 
   prove every at in 0..written.entries.size {
-    if rules.is_alone(written.entries, at) {
+    if rules.is_only_line(written.entries, at) {
       rules.is_unclosed(written, written.entries[at].record.stand)
     }
   } by {
-    rules.lone_line_is_noticed(written, at)
+    rules.only_line_is_noticed(written, at)
   }
 
   counted = count_heads(steps, proof_only(written.entries))

@@ -222,6 +222,6 @@ test "a held stand may go unread in any run but the last" {
   ]) == ["Ana ewes 70", "Ben ewes withheld [7]", "Cy ewes 25"]
 }
 
-test "a sheet with a mistake in its roster has no totals" {
+test "a sheet with a missing class has no totals" {
   expect totals(["stand 1: reads 0, shearer Ana", "stand 1: reads 5"]) fails Refused { .. }
 }

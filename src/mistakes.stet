@@ -1,10 +1,63 @@
-// Finds the lines that are taken for slips of the pen, since they'd give a wrong total in silence.
+// Finds the mistakes that refuse a sheet whose lines can all be understood.
 import ./board { Step }
+import ./roster
 import ./rules
 import ./sheet { Entry }
 import ./text_file { Mistake }
 
-pub fn doubled_resets(steps: [Step], entries: ProofOnly<[Entry]>) -> List<Mistake> {
+// Returns the mistakes in the order of their lines. On one line, a missing class comes first.
+pub fn find(steps: [Step], entries: [Entry]) -> List<Mistake> {
+  proved require board.is_replay(steps, entries)
+  claim result.is_empty() == rules.has_no_mistake(entries)
+  claim every mistake in result { rules.is_mistaken_line(entries, mistake.line) }
+
+  found = missing_classes(steps, proof_only(entries))
+    + roster.unfinished_moves(steps, proof_only(entries))
+    + doubled_resets(steps, proof_only(entries))
+    + lone_lines(entries)
+  found.sorted_by(mistake => mistake.line)
+}
+
+fn missing_classes(steps: [Step], entries: ProofOnly<[Entry]>) -> List<Mistake> {
+  proved require board.is_replay(steps, entries)
+  claim every mistake in result {
+    any at, entry in entries {
+      entry.line == mistake.line and rules.is_missing_class(entries, at)
+    }
+  }
+
+  claim every at, entry in entries {
+    if rules.is_missing_class(entries, at) {
+      any mistake in result { mistake.line == entry.line }
+    }
+  }
+
+  var mistakes = List<Mistake>()
+  for step in steps {
+    (some(shearer), none) = (step.after.shearer, step.after.class) else continue
+    if step.before.shearer == shearer { continue }
+
+    reason = "{shearer} takes stand {step.record.stand}, which has no class yet: "
+      + "add one, as in \", class ewes\""
+    mistakes.push(Mistake { line: step.line, reason })
+  }
+
+  mistakes
+}
+
+// No sheep go uncredited for want of a class.
+pub proof fn held_stand_has_class(entries: [Entry], at: Int, stand: Int) {
+  require rules.has_no_mistake(entries) and 0 <= at <= entries.size
+  require rules.shearer_on(entries[..at], stand) is not none
+  claim rules.class_on(entries[..at], stand) is not none
+  decreases at
+
+  if rules.shearer_on(entries[..at - 1], stand) is not none {
+    held_stand_has_class(entries, at - 1, stand)
+  }
+}
+
+fn doubled_resets(steps: [Step], entries: ProofOnly<[Entry]>) -> List<Mistake> {
   proved require board.is_replay(steps, entries)
   claim every mistake in result {
     any at, entry in entries {
@@ -50,13 +103,15 @@ fn doubled_reset(step: Step, previous: Step) -> Mistake {
   Mistake { line: step.line, reason }
 }
 
-pub fn stray_lines(entries: [Entry]) -> List<Mistake> {
+fn lone_lines(entries: [Entry]) -> List<Mistake> {
   claim every mistake in result {
-    any at, entry in entries { entry.line == mistake.line and rules.is_stray(entries, at) }
+    any at, entry in entries {
+      entry.line == mistake.line and rules.is_lone_line(entries, at)
+    }
   }
 
   claim every at, entry in entries {
-    if rules.is_stray(entries, at) {
+    if rules.is_lone_line(entries, at) {
       any mistake in result { mistake.line == entry.line }
     }
   }
@@ -77,7 +132,7 @@ pub fn stray_lines(entries: [Entry]) -> List<Mistake> {
 
 fn stands_with_several_lines(entries: [Entry]) -> Set<Int> {
   claim every at, entry in entries {
-    result.has(entry.record.stand) != rules.is_alone(entries, at)
+    result.has(entry.record.stand) != rules.is_only_line(entries, at)
   }
 
   var seen = Set<Int>(), several = Set<Int>()
