@@ -23,12 +23,14 @@ spec fn are_lines_of(lines: [Int], found: [Problem], account: Account) -> Bool {
   }
 }
 
+// The claims come in four groups: refusals, totals, problems and withholding. The numbered rules
+// are those of NOTES.md. Rule 2 is proved from these claims in resets.stet, and rule 8 in
+// doubling.stet.
 pub fn settle(written: Sheet) -> Tally {
-  // A sheet is refused just if a shearer takes a stand with no class or is left on two stands, a
-  // reset is written twice, or a stand's only line names no shearer.
+  // Refusals. A sheet is refused just if it has one of the mistakes that FORMAT.md lists.
   claim succeeds == rules.has_no_mistake(written.entries)
 
-  // A refusal points to at least one line, and only to lines where one of those happens.
+  // A refusal points to at least one line, and only to lines that have such a mistake.
   claim if fails Refused(refused) {
     not refused.mistakes.is_empty() and every mistake in refused.mistakes {
       rules.is_mistaken_line(written.entries, mistake.line)
@@ -36,7 +38,7 @@ pub fn settle(written: Sheet) -> Tally {
   }
 
   // Nobody holds two stands when a run starts, which is before an entry that opens it, or else
-  // after the last entry.
+  // after the last entry (rule 6).
   claim if succeeds {
     every at in 0..=written.entries.size {
       if at == written.entries.size or written.entries[at].opens_run {
@@ -45,7 +47,7 @@ pub fn settle(written: Sheet) -> Tally {
     }
   }
 
-  // A total is the sum of its own rises, and an account that has no total had none.
+  // Totals. Each is the sum of its own rises, and an account that has no total had none (rule 1).
   claim if succeeds {
     every account: Account {
       match result.totals.get(account) {
@@ -56,25 +58,16 @@ pub fn settle(written: Sheet) -> Tally {
     }
   }
 
-  // Nobody has a total, even of 0, for a class that they never held a stand under.
+  // A shearer has a total, even of 0, for just the classes that they held a stand under (rule 1).
   claim if succeeds {
     every account: Account {
-      if result.totals.has(account) {
-        any stand: Int { rules.has_worked(written.entries, stand, account) }
-      }
+      result.totals.has(account)
+        == any stand: Int { rules.has_worked(written.entries, stand, account) }
     }
   }
 
-  // And everybody who did hold one has a total.
-  claim if succeeds {
-    every account: Account {
-      every stand: Int {
-        if rules.has_worked(written.entries, stand, account) { result.totals.has(account) }
-      }
-    }
-  }
-
-  // Each drop, rise at a vacant stand and change that lacks a reading is reported with its line.
+  // Problems. Each drop, rise at a vacant stand and change that lacks a reading is reported with
+  // its line (rule 3).
   claim if succeeds {
     every at in 0..written.entries.size {
       if rules.is_faulty(written.entries, at) {
@@ -92,30 +85,27 @@ pub fn settle(written: Sheet) -> Tally {
     }
   }
 
-  // No line vanishes. It takes two to count a sheep, so a stand with one can't pass in silence.
-  claim if succeeds and result.problems.is_empty() {
-    every at in 0..written.entries.size { not rules.is_only_line(written.entries, at) }
-  }
-
   // No problem is reported where there's none, or names a total that it doesn't put in doubt.
   claim if succeeds {
     every problem in result.problems { problems.is_real(problem, written) }
   }
 
-  // A total is withheld if a problem puts it in doubt, and never otherwise.
+  // So a sound sheet has no problems, and any other has one. The exit code relies on this.
+  claim if succeeds { result.problems.is_empty() == rules.is_sound(written) }
+
+  // It takes two lines to count a sheep, so a stand with only one can't pass in silence (rule 5).
+  claim if succeeds and result.problems.is_empty() {
+    every at in 0..written.entries.size { not rules.is_only_line(written.entries, at) }
+  }
+
+  // Withholding. A total is withheld if the sheet leaves it in doubt, and never otherwise (rule 4).
   claim if succeeds {
     every account: Account {
       is_withheld(result.totals, account) == rules.is_in_doubt(written, account)
     }
   }
 
-  // A sound sheet has no problems reported and nothing withheld, and any other has a problem.
-  claim if succeeds { result.problems.is_empty() == rules.is_sound(written) }
-  claim if succeeds and rules.is_sound(written) {
-    every account: Account { not is_withheld(result.totals, account) }
-  }
-
-  // Nobody's total waits on a stand where they never shore that class.
+  // Nobody's total waits on a stand where they never shore that class (rule 4).
   claim if succeeds {
     every problem in result.problems {
       every account in problem.affected {
@@ -124,18 +114,16 @@ pub fn settle(written: Sheet) -> Tally {
     }
   }
 
-  // A total is withheld exactly when a reported problem names it.
+  // The table agrees with the messages: a total is withheld just if a reported problem names it,
+  // and it gives just those problems' lines (rules 3 and 4).
   claim if succeeds {
     every account: Account {
-      is_withheld(result.totals, account) == problems.affects(result.problems, account)
-    }
-  }
-
-  // A withheld total gives the lines of those problems, and no others.
-  claim if succeeds {
-    every account: Account {
-      if result.totals.get(account) is some(:withheld(lines)) {
-        are_lines_of(lines, result.problems, account)
+      match result.totals.get(account) {
+        some(:withheld(lines)) => {
+          problems.affects(result.problems, account)
+            and are_lines_of(lines, result.problems, account)
+        }
+        else => not problems.affects(result.problems, account)
       }
     }
   }
