@@ -4,19 +4,16 @@
 // Prints the totals or the pay on standard output, and what's wrong on standard error.
 import cli
 import io
+import ./console { exit_refused }
 import ./day { Credit, Day }
 import ./pay
 import ./pay_table
+import ./prices { Prices }
 import ./rates { Rates }
 import ./rates_file
 import ./report
 import ./sheet
 import ./tally
-import ./text_file { Refused }
-
-const exit_problems = 1
-const exit_refused = 2
-const exit_output_lost = 3
 
 // Reads a shearing tally sheet, and prints each shearer's totals by class. A sheet has lines like
 // "run 1" and "stand 1: reads 40, shearer Ana, class ewes", as FORMAT.md describes. Exits with 1 if
@@ -89,41 +86,28 @@ fn print_totals(file: cli.FileOrDash?) -> u8 {
     every problem in settled.problems { io.print_error(report.problem_message(problem)) called }
   }
 
-  bytes = (io.reader_or_stdin(file?.path()).read_all()) catch e {
-    return io.report(exit_refused, "tally: {e}")
-  }
-
+  bytes = console.read_bytes(file?.path()) else return exit_refused
   settled = tally.settle(sheet.parse(bytes)) catch refused {
-    for mistake in refused.mistakes { io.print_error(report.mistake_message(mistake)) }
+    console.print_mistakes(none, refused.mistakes)
     return io.report(exit_refused, "tally: no totals can be given until the sheet is mended")
   }
 
-  for at, problem in settled.problems {
-    invariant every earlier in settled.problems[..at] {
-      io.print_error(report.problem_message(earlier)) called
-    }
-
-    io.print_error(report.problem_message(problem))
-  }
-
-  io.write_stdout(report.totals_table(settled.totals)) catch e {
-    return io.report(exit_output_lost, "tally: the report is incomplete: {e}")
-  }
-
-  if settled.problems.is_empty() { 0 } else { exit_problems }
+  console.print_problems(none, settled.problems)
+  console.write_table(
+    report.totals_table(settled.totals),
+    has_problems: not settled.problems.is_empty(),
+  )
 }
 
 // The names of a job's sheets so far, and the first of them to have each content.
 data Seen { names: Set<Text> = Set(), by_bytes: Map<List<u8>, Text> = Map() }
 
-spec fn days_read() -> [Day] { read_day.calls.filter_map(call => call.result else none) }
-
-fn print_pay(rates_file: cli.File, files: [cli.FileOrDash]) -> u8 {
+fn print_pay(file_of_rates: cli.File, files: [cli.FileOrDash]) -> u8 {
   // What's paid is each sheet's credits, once, and only if no sheet refuses the job.
+  claim read_days.calls.size <= 1
+  claim before read_days(given, _) { given == files }
   claim before pay.work_out(credits) {
-    read_day.calls.size == max(files.size, 1)
-      and not read_day returned none
-      and credits == days_read().flat_map(each => each.credits)
+    last read_days returned some(days) and credits == days.flat_map(each => each.credits)
   }
 
   claim before io.write_stdout(table) {
@@ -138,13 +122,13 @@ fn print_pay(rates_file: cli.File, files: [cli.FileOrDash]) -> u8 {
 
   // A job is refused just if its rates or one of its sheets are, or there's such an own rate.
   claim (result == 2)
-    == (read_rates returned none or read_day returned none or has_stray_rates returned true)
+    == (read_rates returned none or read_days returned none or Prices.stray_rates returned [_, ..])
   claim if result == 2 { io.write_stdout never called }
 
   // Otherwise 0 and 1 mean that the table was written, and 0 that no sheet has a problem.
   claim if io.write_stdout returned _ {
-    is_sound = every read_day(_, _, _) returned each {
-      each is some(settled) and settled.problems.is_empty()
+    is_sound = every read_days(_, _) returned found {
+      found is some(days) and days.all(each => each.problems.is_empty())
     }
 
     result == if is_sound { 0 } else { 1 }
@@ -152,7 +136,35 @@ fn print_pay(rates_file: cli.File, files: [cli.FileOrDash]) -> u8 {
     result == 2 or result == 3
   }
 
-  agreed = read_rates(rates_file) else return refuse_job("rates")
+  agreed = read_rates(file_of_rates) else return refuse_job("rates")
+  days = read_days(files, agreed) else return refuse_job("sheets")
+  credits = days.flat_map(each => each.credits)
+  strays = agreed.prices.stray_rates(classes_of(credits))
+  if not strays.is_empty() {
+    console.print_mistakes(file_of_rates.text(), strays)
+    return refuse_job("rates")
+  }
+
+  has_problems = days.any(each => not each.problems.is_empty())
+  console.write_table(pay_table.format(pay.work_out(credits)), has_problems)
+}
+
+// Returns none, once it has said why, if the rates can't be used.
+fn read_rates(file: cli.File) -> Rates? {
+  bytes = try console.read_bytes(file.path())
+  rates_file.parse(bytes) catch refused {
+    console.print_mistakes(file.text(), refused.mistakes)
+    return none
+  }
+}
+
+fn classes_of(credits: [Credit]) -> List<Text> { credits.map(credit => credit.terms.account.class) }
+
+// Returns none if any sheet refuses the job, but reads and reports on all of them first.
+fn read_days(files: [cli.FileOrDash], agreed: Rates) -> List<Day>? {
+  claim read_day.calls.size == max(files.size, 1)
+  claim (result is none) == (read_day returned none)
+  claim if result is some(days) { days == days_read() }
 
   // With no files, the one sheet is standard input.
   sheet_count = max(files.size, 1)
@@ -163,42 +175,10 @@ fn print_pay(rates_file: cli.File, files: [cli.FileOrDash]) -> u8 {
     if read_day(files.get(at), agreed, edit seen) is some(settled) { days.push(settled) }
   }
 
-  if days.size < sheet_count { return refuse_job("sheets") }
-
-  credits = days.flat_map(each => each.credits)
-  if has_stray_rates(rates_file, agreed, credits) { return refuse_job("rates") }
-
-  payroll = pay.work_out(credits)
-  io.write_stdout(pay_table.format(payroll)) catch e {
-    return io.report(exit_output_lost, "tally: the report is incomplete: {e}")
-  }
-
-  if days.all(each => each.problems.is_empty()) { 0 } else { exit_problems }
+  if days.size == sheet_count { days } else { none }
 }
 
-// Returns none, once it has said why, if the rates can't be used.
-fn read_rates(file: cli.File) -> Rates? {
-  bytes = try read_bytes(file.path())
-  rates_file.parse(bytes) catch refused {
-    print_mistakes(file.text(), refused)
-    return none
-  }
-}
-
-// Reports each own rate that's for a class which has no class rate, and none of these credits.
-fn has_stray_rates(file: cli.File, agreed: Rates, credits: [Credit]) -> Bool {
-  claim result == any line: Int { agreed.prices.is_stray(line, classes_of(credits)) }
-
-  mistakes = agreed.prices.stray_rates(classes_of(credits))
-  prove if mistakes.first() is some(first) {
-    agreed.prices.is_stray(first.line, classes_of(credits))
-  }
-
-  print_mistakes(file.text(), Refused { mistakes })
-  not mistakes.is_empty()
-}
-
-fn classes_of(credits: [Credit]) -> List<Text> { credits.map(credit => credit.terms.account.class) }
+spec fn days_read() -> [Day] { read_day.calls.filter_map(call => call.result else none) }
 
 // Returns none, once it has said why, if the sheet refuses the job.
 fn read_day(file: cli.FileOrDash?, agreed: Rates, edit seen: Seen) -> Day? {
@@ -209,7 +189,7 @@ fn read_day(file: cli.FileOrDash?, agreed: Rates, edit seen: Seen) -> Day? {
     return none
   }
 
-  bytes = try read_bytes(file?.path())
+  bytes = try console.read_bytes(file?.path())
   original: Text = seen.by_bytes.get_or_insert(bytes, name)
   if original == name { return settle_day(name, bytes, agreed) }
 
@@ -227,27 +207,23 @@ fn settle_day(name: Str, bytes: [u8], agreed: Rates) -> Day? {
 
   // The boss is told of every problem, with its sheet's name.
   claim if result is some(settled) {
-    every problem in settled.problems { print_about(name, report.problem_message(problem)) called }
+    every problem in settled.problems {
+      console.print_about(name, report.problem_message(problem)) called
+    }
   }
 
   settled = day.settle(name, sheet.parse(bytes, agreed.crew.aliases), agreed) catch refused {
-    print_mistakes(name, refused)
+    console.print_mistakes(name, refused.mistakes)
     return none
   }
 
-  for problem in settled.problems { print_about(name, report.problem_message(problem)) }
-
+  console.print_problems(name, settled.problems)
   settled
 }
 
-fn read_bytes(path: Path?) -> List<u8>? {
-  (io.reader_or_stdin(path).read_all()) catch e {
-    Log.line("tally: {e}")
-    return none
-  }
-}
-
 fn refuse_job(at_fault: Str) -> u8 {
+  claim result == 2
+
   io.print_error("tally: no pay can be worked out until the {at_fault} are mended")
   exit_refused
 }
@@ -255,9 +231,3 @@ fn refuse_job(at_fault: Str) -> u8 {
 fn print_repeat(first: Str, second: Str, what: Str) {
   io.print_error("tally: {first} and {second} have the same {what}, so a day would be paid twice")
 }
-
-fn print_mistakes(name: Str, refused: Refused) {
-  for mistake in refused.mistakes { print_about(name, report.mistake_message(mistake)) }
-}
-
-fn print_about(name: Str, message: Str) { io.print_error("{name}: {message}") }
