@@ -81,7 +81,7 @@ data Owner { key: Key, spelling: Text, line: Int }
 data Owners { first: Owner, second: Owner? = none }
 
 // Returns the earliest owner who isn't this shearer.
-fn Owners.rival_of(self, shearer: Key) -> Owner? {
+fn Owners.rival_of(self, shearer: Key) -> read Owner? {
   if @first.key != shearer { @first } else { @second }
 }
 
@@ -101,18 +101,23 @@ fn collect_owners(lines: [RateLine], listed: Spellings) -> (Map<Key, Owners>, Li
     }
 
     (some(shearer), some(alias)) = (line.shearer, line.alias) else continue
-    owner = Owner { key: names.key(shearer), spelling: shearer, line: index + 1 }
+    shearer_key = names.key(shearer)
     alias_key = names.key(alias)
-    edit owners = given.get_or_insert(alias_key, Owners { first: owner })
+    edit owners = given.get_or_insert_by(alias_key, () => Owners {
+      first: Owner { key: shearer_key, spelling: shearer, line: index + 1 },
+    })
+
     if listed.find(alias_key) is not none {
       reason = "{alias} is in the crew, so can't be another name for {shearer}"
       taken.push(Mistake { line: index + 1, reason })
-    } else if owners.rival_of(owner.key) is some(rival) {
+    } else if owners.rival_of(shearer_key) is some(rival) {
       reason = "{alias} is already another name for {rival.spelling}, on line {rival.line}"
       taken.push(Mistake { line: index + 1, reason })
     }
 
-    if owners.second is none and owners.first.key != owner.key { owners.second = owner }
+    if owners.second is none and owners.first.key != shearer_key {
+      owners.second = Owner { key: shearer_key, spelling: shearer, line: index + 1 }
+    }
   }
 
   (given, taken)
