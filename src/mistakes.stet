@@ -11,62 +11,24 @@ pub fn find(steps: [Step], entries: [Entry]) -> List<Mistake> {
   claim result.is_empty() == rules.has_no_mistake(entries)
   claim every mistake in result { rules.is_mistaken_line(entries, mistake.line) }
 
-  found = missing_classes(steps, proof_only(entries))
+  found = step_mistakes(steps, proof_only(entries))
     + roster.unfinished_moves(steps, proof_only(entries))
-    + doubled_resets(steps, proof_only(entries))
     + lone_lines(entries)
   found.sorted_by(mistake => mistake.line)
 }
 
-fn missing_classes(steps: [Step], entries: ProofOnly<[Entry]>) -> List<Mistake> {
+// Finds the missing classes and the doubled resets, in one pass since a sheet may be long.
+fn step_mistakes(steps: [Step], entries: ProofOnly<[Entry]>) -> List<Mistake> {
   proved require board.is_replay(steps, entries)
   claim every mistake in result {
     any at, entry in entries {
-      entry.line == mistake.line and rules.is_missing_class(entries, at)
+      entry.line == mistake.line
+        and (rules.is_missing_class(entries, at) or rules.is_doubled_reset(entries, at))
     }
   }
 
   claim every at, entry in entries {
-    if rules.is_missing_class(entries, at) {
-      any mistake in result { mistake.line == entry.line }
-    }
-  }
-
-  var mistakes = List<Mistake>()
-  for step in steps {
-    (some(shearer), none) = (step.after.shearer, step.after.class) else continue
-    if step.before.shearer == shearer { continue }
-
-    reason = "{shearer} takes stand {step.record.stand}, which has no class yet: "
-      + "add one, as in \", class ewes\""
-    mistakes.push(Mistake { line: step.line, reason })
-  }
-
-  mistakes
-}
-
-// No sheep go uncredited for want of a class.
-pub proof fn held_stand_has_class(entries: [Entry], at: Int, stand: Int) {
-  require rules.has_no_mistake(entries) and 0 <= at <= entries.size
-  require rules.shearer_on(entries[..at], stand) is not none
-  claim rules.class_on(entries[..at], stand) is not none
-  decreases at
-
-  if rules.shearer_on(entries[..at - 1], stand) is not none {
-    held_stand_has_class(entries, at - 1, stand)
-  }
-}
-
-fn doubled_resets(steps: [Step], entries: ProofOnly<[Entry]>) -> List<Mistake> {
-  proved require board.is_replay(steps, entries)
-  claim every mistake in result {
-    any at, entry in entries {
-      entry.line == mistake.line and rules.is_doubled_reset(entries, at)
-    }
-  }
-
-  claim every at, entry in entries {
-    if rules.is_doubled_reset(entries, at) {
+    if rules.is_missing_class(entries, at) or rules.is_doubled_reset(entries, at) {
       any mistake in result { mistake.line == entry.line }
     }
   }
@@ -75,6 +37,8 @@ fn doubled_resets(steps: [Step], entries: ProofOnly<[Entry]>) -> List<Mistake> {
   var latest = Map<Int, Int>(), mistakes = List<Mistake>()
   for at, step in steps {
     invariant every stand: Int { latest.get(stand) == rules.last_in_run(entries[..at], stand) }
+
+    if missing_class(step) is some(mistake) { mistakes.push(mistake) }
 
     if step.opens_run { latest = Map() }
     if latest.get(step.record.stand) is some(previous) and repeats_reset(step, steps[previous]) {
@@ -85,6 +49,15 @@ fn doubled_resets(steps: [Step], entries: ProofOnly<[Entry]>) -> List<Mistake> {
   }
 
   mistakes
+}
+
+fn missing_class(step: Step) -> Mistake? {
+  shearer = try step.after.shearer
+  if step.after.class is not none or step.before.shearer == shearer { return none }
+
+  reason = "{shearer} takes stand {step.record.stand}, which has no class yet: "
+    + "add one, as in \", class ewes\""
+  Mistake { line: step.line, reason }
 }
 
 fn repeats_reset(step: Step, previous: Step) -> Bool {
@@ -152,4 +125,16 @@ fn stands_with_several_lines(entries: [Entry]) -> Set<Int> {
   }
 
   several
+}
+
+// No sheep go uncredited for want of a class.
+pub proof fn held_stand_has_class(entries: [Entry], at: Int, stand: Int) {
+  require rules.has_no_mistake(entries) and 0 <= at <= entries.size
+  require rules.shearer_on(entries[..at], stand) is not none
+  claim rules.class_on(entries[..at], stand) is not none
+  decreases at
+
+  if rules.shearer_on(entries[..at - 1], stand) is not none {
+    held_stand_has_class(entries, at - 1, stand)
+  }
 }
