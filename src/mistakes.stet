@@ -93,7 +93,7 @@ fn lone_lines(entries: [Entry]) -> List<Mistake> {
   var mistakes = List<Mistake>()
   for entry in entries {
     stand = entry.record.stand
-    if several.has(stand) or entry.record.holder is :shearer(_) { continue }
+    if entry.record.holder is :shearer(_) or several.has(stand) { continue }
 
     reason = "stand {stand} has no other line, and this one names no shearer: "
       + "check the stand's number, or say who holds it"

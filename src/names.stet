@@ -52,7 +52,8 @@ pub data Aliases { owners: Map<Key, Key> = Map() }
 // Two names are one shearer if this gives them the same key.
 pub fn Aliases.shearer_key(self, name: Str) -> Key {
   name_key = key(name)
-  @owners.get(name_key) else name_key
+  if @owners.get(name_key) is some(owner) { return owner }
+  name_key
 }
 
 // The first spelling that was seen with each key, so that "Ana" and "ANA" are one shearer.

@@ -149,16 +149,16 @@ fn parse_lines(texts: [[u8]], aliases: Aliases) -> Sheet {
       continue
     }
 
-    match parsed {
+    match take parsed {
       :blank => {}
       :run => last_run_line = index + 1
       :record(written) => {
         var record = written
-        if written.holder is :shearer(name) {
+        if record.holder is :shearer(name) {
           record.holder = :shearer(shearers.first(aliases.shearer_key(name), name))
         }
 
-        if written.class is some(name) { record.class = classes.first(names.key(name), name) }
+        if record.class is some(name) { record.class = classes.first(names.key(name), name) }
         opens_run = last_run_line > (entries.last()?.line else 0)
         entries.push(Entry { line: index + 1, record, opens_run })
       }
