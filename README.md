@@ -1,8 +1,16 @@
 # tally
 
-Reads a sheep shearing tally sheet, and turns its counter readings into each shearer's totals by
-class, through resets and changes of stand. With `--pay`, it works out the pay for a whole job.
-[FORMAT.md](FORMAT.md) specifies the sheet, and [examples/day.txt](examples/day.txt) is a short one.
+Sheep shearers are paid by the head, at a different rate for each class, such as ewes or lambs. Each
+works at a stand, whose counter climbs as sheep are finished. The crew's boss writes down the counters'
+readings on a tally sheet, along with resets, changes of class and who took which stand.
+
+This command turns a day's sheet into each shearer's totals, and a whole job's sheets into pay. Where a
+sheet leaves a count in doubt, it points to the line and withholds that total.
+[FORMAT.md](FORMAT.md) says how to write the sheets and the rates.
+
+## A day's totals
+
+Build the command, and give it a sheet, such as [examples/day.txt](examples/day.txt):
 
     $ stet build -o tmp/tally
     $ tmp/tally examples/day.txt
@@ -13,7 +21,10 @@ class, through resets and changes of stand. With `--pay`, it works out the pay f
     Ben      ewes     75
     Ben      lambs    88
 
-With no file, or `-`, it reads standard input. Here the reading is left off a handover:
+There's a row for each class that a shearer held a stand under, even if they shore none.
+
+With no file, or `-`, it reads standard input. Here the reading is left off a handover, so nobody can
+tell where Ana's ewes end and Ben's begin:
 
     $ sed '4s/reads 163, //' examples/day.txt | tmp/tally
     line 4: stand 1 changes hands with no reading on this line; withheld: Ana (ewes), Ben (ewes)
@@ -24,48 +35,22 @@ With no file, or `-`, it reads standard input. Here the reading is left off a ha
     Ben      ewes   withheld  see line 4
     Ben      lambs        88
 
-The table goes to standard output, and problems go to standard error.
+That's a *problem*, which withholds only the totals that it affects. A *mistake*, such as a line that
+can't be understood, refuses the whole sheet. The table goes to standard output, and the messages go to
+standard error.
 
 | Exit code | Meaning |
 |-|-|
 | 0 | Every total is given. |
 | 1 | The sheet has problems, and the totals that they affect are withheld. |
-| 2 | The sheet can't be read or has a mistake in how it's written, or the command line is wrong. No totals are given. |
+| 2 | The sheet can't be read or has a mistake, or the command line is wrong. No totals are given. |
 | 3 | The table couldn't be written. |
 
-Some slips leave a sheet that could be the true record of another day, so the command can't notice
-them:
+## A job's pay
 
-- A wrong figure that still climbs, or an unrecorded reset if the counter has passed its old figure
-  by the next reading.
-- The loss of a stand's last reading, if it was already read in that run since its last change.
-- The loss of a handover's whole line, unless that leaves a shearer on two stands or a rise at a
-  vacant one. The sheep then go to the shearer before.
-- The loss of half of a swap, if the next line about either stand is in the same run, and hands over
-  or vacates the one whose line was lost. Within one run, the sheet can't tell that from a move, so
-  the mover is credited at both stands until that line.
-- The loss of a change of class. The sheep then count under the class before.
-- A misspelled name, which is another shearer or class, with rows of its own. `--pay` does notice
-  it, unless the rates have that name too.
-- An old figure that's copied into the next run after a reset. `reads 40, reset`, `run 2`, `reads 40`
-  counts those 40 sheep twice. A doubled reset is only refused within one run, with no other line
-  about its stand between.
-- A copy of a stand's last handover. It counts as the closing reading, so the newcomer gets 0.
-- A line that's put on another stand that's in use, or on a mistyped stand that has another line. A
-  lone line is only refused if it's its stand's only one.
-- With `--pay`, an own rate that's put under the wrong shearer, or under another real class. It's only
-  refused if its class has no class rate, and nobody worked it.
-
-Such slips can leave a wrong number beside withheld ones too. If a line on the wrong stand makes a drop
-at one stand, the other's totals may still be given, and be wrong. So on a sheet with a problem, a
-total that's given isn't always safe to pay.
-
-## The pay for a job
-
-`tally --pay RATES [SHEET...]` adds up a job's sheets, and pays them by a file that lists the crew and
-the rates per hundred head, such as [examples/rates.txt](examples/rates.txt).
-[FORMAT.md](FORMAT.md#the-rates) specifies it. With no sheet, or `-`, standard input is read, and is
-called `-`.
+List the crew and the rates per hundred head in a file, such as
+[examples/rates.txt](examples/rates.txt). Then run `tally --pay RATES [SHEET...]` with all of the job's
+sheets. With no sheet, or `-`, it reads standard input, and calls it `-`.
 
     $ tmp/tally --pay examples/rates.txt examples/day.txt examples/next-day.txt
     Shearer  Class  Head    Rate      Pay
@@ -83,129 +68,118 @@ called `-`.
 
 - There's a row for each shearer and class that has one on any sheet, with names as RATES first
   spells them. Head is the sum over the sheets.
+- Pay is Head × Rate ÷ 100, worked out exactly and rounded once to the cent, with half a cent going
+  up. The sums, for each shearer, each class and the whole job, add their rows' rounded Pay.
 - A line like `shearer Ana, also Annie` in RATES gives a shearer another name. Sheep shorn under it
   go in Ana's rows, at her rates, and the table shows only `Ana`. She's one person when a sheet is
   checked too, so she can't be left on one stand as Ana and another as Annie. Without `--pay`, they're
-  two shearers.
-- Pay is Head × Rate ÷ 100, worked out exactly and rounded once to the cent, with half a cent going
-  up. The sums, for each shearer, each class and the whole job, add their rows' rounded Pay.
+  two shearers, so a sheet can pass one way and not the other.
 - If any sheet withholds a total, its row has `withheld` for Head and Pay, and ends with those
   sheets, as in `see mon.txt, wed.txt`. Every sum that includes the row is withheld too.
 - Problems are reported sheet by sheet, and a message about a line begins with its file's name, as in
   `mon.txt: line 4:`.
 - A file that can't be read, a refused sheet or any of [a job's mistakes](FORMAT.md#a-job) refuses
-  the whole job, with no table and exit code 2. All the mistakes in RATES are reported first, and no
-  sheet is read until it's sound. Then every sheet at fault is reported.
-  Last comes any own rate for a class that has no class rate and that
-  nobody worked. The other exit codes are as above.
+  the whole job, with no table and exit code 2. The other exit codes are as above.
+- All the mistakes in RATES are reported first, and no sheet is read until it has none. Then every
+  sheet at fault is reported. Last comes any own rate for a class that has no class rate and that
+  nobody worked.
 
-A second copy of a day is only noticed if it has the same name or exactly the same bytes. One with
-another comment, or other line endings, is paid as another day.
+## Limits
+
+### Slips that it can't notice
+
+Some slips leave a sheet that could be the true record of another day, so they give a wrong total with
+no warning. They can leave a wrong number beside withheld ones too, so on a sheet with a problem, a
+total that's given isn't always safe to pay.
+
+Something is written wrongly:
+
+- A wrong figure passes if it still climbs. So does an unrecorded reset, if the counter has passed its
+  old figure by the next reading.
+- A misspelled name is another shearer or class, with rows of its own. `--pay` does notice it, unless
+  the rates have that name too.
+- A line can be put on another stand that's in use, or on a mistyped stand that has another line. It's
+  only refused if it's that stand's only line. If it makes a drop at one stand, the other's totals may
+  still be given, and be wrong.
+- A handover that's written in late can leave the shearer before with a wrong number.
+- An own rate can be put under the wrong shearer, or under another real class. It's only refused if
+  its class has no class rate, and nobody worked it.
+
+Something is lost:
+
+- A sheet or RATES that's cut short can pass. A rate that's cut from 245.50 to 24 is paid at 24.00.
+- A stand's last reading can be lost, if the stand was already read in that run since its last change.
+- If a handover's whole line is lost, the sheep go to the shearer before. That's only noticed if it
+  leaves a shearer on two stands, or a rise at a vacant one.
+- Losing half of a swap looks like a move, if the next line about either stand is in the same run, and
+  hands over or vacates the one whose line was lost. The mover is credited at both until that line.
+- If a change of class is lost, the sheep count under the class before.
+
+Something is written twice:
+
+- An old figure can be copied into the next run after a reset, so `reads 40, reset`, `run 2`,
+  `reads 40` counts those 40 sheep twice. A doubled reset is only refused within one run, with no other
+  line about its stand between.
+- A copy of a stand's last handover counts as the closing reading, so the newcomer gets 0 where their
+  total would have been withheld.
+- A day that's pasted twice into one sheet can be paid twice.
+- A second file of one day is only noticed if it has the same name or exactly the same bytes. One with
+  another comment, or other line endings, is paid as another day.
+
+### Names
+
+- `Sam #1` and `Sam #2` are one shearer, since `#` starts a comment.
+- No name can have a keyword in it, as `Jo Shearer` and `first-class ewes` do. The keywords are
+  `stand`, `reads`, `shearer`, `vacant`, `class` and `reset`.
+- Accented letters sort after `z`, so Émile's rows come after Zed's.
 
 ## What's proved
 
-Each step below is proved by itself, for every input. They all rely on three jobs that are
-[only tested](#whats-only-tested): understanding a single line of a sheet or of the rates, deciding
-which spellings are one name, and putting the right names and figures into the printed tables and
-messages. src/rules.stet defines a sheet's terms, such as a drop or a total that's in doubt, and has
-to be read against FORMAT.md by eye.
+`stet prove` shows that these hold for every input. Each step is proved by itself, and they all rely on
+the jobs that are [only tested](#whats-only-tested).
 
-**From lines to records** (src/sheet.stet). A record is what one `stand` line says.
-
-- A sheet is refused if any line can't be understood, and the refusal lists just those lines.
-  Otherwise every record is kept, in order, with its line's number, stand, figures, shearer and
-  class, and no other line becomes one.
-- All the spellings of a name count as one shearer, or one class. With `--pay`, so do all the names
-  that the rates give a shearer.
-- A record is marked as opening a run just if it's the first after a `run` line.
-
-**From records to totals** (`settle` in src/tally.stet, unless another file is named).
-
-- The records are refused if a shearer takes a stand that has no class or is left on two stands, if
-  a reset is written twice, or if a stand's only record names no shearer, and never otherwise. A
-  refusal gives at least one line, and only lines where that happens.
-- A sheet with a stand that has only one record is either refused or has a problem reported.
-- On a sheet that's accepted, nobody holds two stands when a run starts, or when the sheet ends.
-- On such a sheet, every held stand has a class, and while a shearer has two stands, a line about
-  either takes them off it (src/roster.stet).
-- A total that's given is exactly the sum of the rises that came while that shearer held a stand
-  under that class. There's a total, which may be 0 or withheld, for each class that a shearer held
-  a stand under, and no other.
-- A rise after a reset counts from the figure that the counter was reset to. A reset that's recorded
-  with a reading gives everybody the same count as if the counter had kept climbing, and gives a
-  sound sheet no problem (src/resets.stet). On a sheet with a drop or a vacant rise, it can change
-  what's withheld. And one that repeats its stand's previous line refuses the sheet.
-- A record that's written twice in a row never turns a total that's given into another number
-  (src/doubling.stet). It may get the total withheld, or the sheet refused.
-- Every drop, rise at a vacant stand, change that needs a reading and lacks one, and missing closing
-  reading is reported, with its line, its stand and any figures. Nothing else is.
-- Each problem names just the totals that FORMAT.md says it withholds. For a drop or a vacant rise,
-  that includes the shearers before and after who rely on either figure.
-- A total is withheld if a problem names it, and never otherwise, and it has those problems' lines.
-  So a sheet with no problems has nothing withheld, and a problem never holds up a total that wasn't
-  worked on its stand.
-- A total that's given can't become another number when the reported figures are mended: by giving
-  a change the reading that it lacks, by rewriting either figure of a drop or a vacant rise, or by
-  noting a reset on such a figure's line (src/mending.stet). That doesn't cover adding a line, or
-  changing a shearer or a class. And a mend can uncover another drop, which withholds that total,
-  and whose own mend can change it.
-
-**From the input to the exit code,** without `--pay` (`print_totals` in src/main.stet).
-
-- What's settled is all that was read. Input that can't be read exits with 2.
-- Each problem's message is sent to standard error.
-- The table that's written is made from the settled totals. A refused sheet exits with 2. Any other
-  exits with 3 if its table can't be written, or else with 1 if it has a problem and 0 if not.
-
-**From totals to pay.** Handing a job's files through these steps, and passing on each one's totals
-or its refusal, is only tested.
-
-- Rates that are accepted have no line that can't be understood, and no second rate. They give a
-  shearer in the crew their own rate for a class, or else the class's, and give no other
-  (src/rates.stet).
-- A line with `also` is a mistake just if its other name is in the crew, or was given to a different
-  shearer earlier. In rates that are accepted, a name stands for one shearer at most, and a total under
-  it goes to that shearer alone, at their rate. Rates with no such line rename nobody.
-- A sheet's records are accepted just if they pass the checks above, and everybody who holds a stand
-  is in the crew and has a rate. Each total is then passed on once, with that rate (src/day.stet).
-  The checks take a shearer's names as one person, so they can refuse a sheet that passes without
-  `--pay`.
-- Totals share a row just if they have the same shearer and class. A row's head count is their sum,
-  and its pay is the nearest cent, with half going up. The totals' order changes neither
-  (src/pay.stet).
-- A row is withheld just if one of its totals is, and it names just those totals' sheets, in order.
-  Each sum is exactly that of its rows, and is withheld just if one of them is.
-- An own rate is found to be stray just if its class has no class rate, and no total on any sheet.
-- The table that's written is made from each accepted sheet's totals, once. If the rates or any sheet
-  is refused, or an own rate is stray, nothing is written and the job exits with 2. Otherwise it exits
-  with 3 if the table isn't written, or else with 1 if a sheet has a problem and 0 if not (`print_pay`
-  in src/main.stet).
+- **No line is skipped.** A sheet is refused at just the lines that can't be understood. Otherwise all
+  that it says about its stands and runs is kept, in order, with one spelling for each name.
+- **A sheet is refused just if it has one of FORMAT.md's mistakes,** and only at lines that have one.
+  On any other, nobody holds two stands when a run starts or the sheet ends, and a stand with only one
+  line is reported as a problem.
+- **A total that's given is exactly the sum of the rises** that came while that shearer held a stand
+  under that class.
+- **Every problem is reported with its line, and nothing else is.** A total is withheld just if a
+  problem puts it in doubt, and never because of a stand where it wasn't worked.
+- **A reset that's recorded with a reading changes nobody's count,** and gives a sound sheet no
+  problem. It can change what's withheld on a sheet with a drop or a rise at a vacant stand, and a
+  doubled one refuses the sheet.
+- **A line that's written twice in a row never turns a given total into another number.** It may get
+  the total withheld, or the sheet refused.
+- **Mending the reported figures never turns a given total into another number.** That doesn't cover
+  adding a line, or changing a shearer or a class. A mend can also uncover another drop, which withholds
+  that total, and whose own mend can change it.
+- **Each total is paid once, to its own shearer, at the right rate.** In rates that are accepted, every
+  line is understood, no rate is given twice, and a name stands for one shearer at most. Nobody is paid
+  if a sheet has a shearer who isn't in the crew or has no rate, or if an own rate is stray.
+- **Each row's pay is the nearest cent, and each sum is exactly that of its rows,** whatever the
+  sheets' order. A row or a sum is withheld just if it includes a withheld total.
+- **The table is made from those results, and the exit code is as above.** Nothing is written for a
+  sheet or a job that's refused.
 
 ## What's only tested
 
-- Opening the right file, splitting it into lines, parsing each one, and which spellings are one
-  name. src/names.tests tries invisible characters, and each kind of apostrophe and hyphen.
-  It also tries `ß`, ligatures, and every accent both joined and separate.
-- That rates with no mistake are accepted.
-- That the mistakes in a refused sheet or in the rates are printed, the wording and order of all
-  messages, and the rows of both tables, including how names are spelled and money is written.
-- That `--pay` chooses the command, that each of a job's files is read whole and handed through the
-  steps above, and that two sheets with the same name or bytes are refused.
-- That a refusal gives every line with a mistake, and each of them once.
-- That one move gets one message, and that a `run` line refuses nothing unless somebody holds two
-  stands at it. src/moves.tests tries one at each place in generated sheets.
-- That the rules themselves give each shearer the sheep that they really shore.
+`stet test --scripts` tries these on examples, on generated inputs and on very large files. It also
+simulates a shed, counts its sheep one by one, and checks the command against those counts, with slips
+and without. The pay for generated jobs is checked against a table that's worked out the slow way.
 
-src/shed.tests simulates a shed, counts its sheep one by one, and checks the tally against those
-counts. It runs the real command, and reads back the table, the messages and the exit code, for a
-faithful sheet, one with several slips, and one that has lost a handover's line. It excuses a wrong
-total only for the slips above that can't be noticed. It also writes each line twice, in turn, and puts
-each on a stand that isn't in the shed.
+- The right file is opened and split into lines, and each line is understood as FORMAT.md says.
+- The right spellings are taken for one name, whatever their accents, punctuation and invisible
+  characters.
+- The tables and messages have the right names, figures, wording and order.
+- A refusal prints every line that has a mistake, and each mistake once. An unfinished move gets one
+  message, and a `run` line refuses nothing unless somebody holds two stands at it.
+- Rates with no mistake are accepted.
+- `--pay` chooses the pay, each of a job's files is read whole and handed through the proved steps, and
+  two sheets with the same name or bytes are refused.
+- The rules themselves give each shearer the sheep that they really shore. The proofs take their terms,
+  such as a drop or a total that's in doubt, from src/rules.stet and src/rate_rules.stet, which have to
+  be read against FORMAT.md by eye.
 
-src/paybook.tests runs `--pay` on generated jobs, with their sheets in any order, and compares the
-table with one that's worked out the slow way in integers of any size, with other names and without.
-It also misspells each class in the rates, which has to refuse the job or leave the table as it was.
-src/aliases.tests checks that a sheet with other names gets the same table and exit code as one
-that's altered to the crew's names.
-
-Arithmetic and indexes are checked at run time. It isn't proved that the command never panics.
+Arithmetic and indexes are checked as the command runs. It isn't proved that it never crashes.
