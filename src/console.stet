@@ -26,17 +26,7 @@ pub fn print_problems(file: Str?, found: [Problem]) {
     every problem in found { io.print_error(report.problem_message(problem)) called }
   }
 
-  for at, problem in found {
-    invariant every earlier in found[..at] {
-      print_about(file, report.problem_message(earlier)) called
-    }
-
-    invariant if file is none {
-      every earlier in found[..at] { io.print_error(report.problem_message(earlier)) called }
-    }
-
-    print_about(file, report.problem_message(problem))
-  }
+  for problem in found { print_about(file, report.problem_message(problem)) }
 }
 
 // A job has several files, so its messages begin with a name. Those of a single sheet don't.

@@ -83,8 +83,6 @@ fn read_days(files: [cli.FileOrDash], agreed: Rates) -> List<Day>? {
   sheet_count = max(files.size, 1)
   var days = List<Day>(), seen = Seen {}
   for at in 0..sheet_count {
-    invariant days == days_read()
-
     if read_day(files.get(at), agreed, edit seen) is some(settled) { days.push(settled) }
   }
 
