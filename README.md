@@ -138,11 +138,12 @@ Something is written twice:
 `stet prove` shows that these hold for every input. Each step is proved by itself, and they all rely on
 the jobs that are [only tested](#whats-only-tested).
 
-- **No line is skipped.** A sheet is refused at just the lines that can't be understood. Otherwise all
-  that it says about its stands and runs is kept, in order, with one spelling for each name.
+- **No line is skipped.** If any lines can't be understood, the sheet is refused at just those.
+  Otherwise all that it says about its stands and runs is kept, in order, with one spelling for each
+  name.
 - **A sheet is refused just if it has one of FORMAT.md's mistakes,** and only at lines that have one.
   On any other, nobody holds two stands when a run starts or the sheet ends, and a stand with only one
-  line is reported as a problem.
+  line never passes without a problem.
 - **A total that's given is exactly the sum of the rises** that came while that shearer held a stand
   under that class.
 - **Every problem is reported with its line, and nothing else is.** A total is withheld just if a
@@ -160,8 +161,8 @@ the jobs that are [only tested](#whats-only-tested).
   if a sheet has a shearer who isn't in the crew or has no rate, or if an own rate is stray.
 - **Each row's pay is the nearest cent, and each sum is exactly that of its rows,** whatever the
   sheets' order. A row or a sum is withheld just if it includes a withheld total.
-- **The table is made from those results, and the exit code is as above.** Nothing is written for a
-  sheet or a job that's refused.
+- **The table is made from those results,** and none is written for a sheet or a job that's refused.
+  The exit code says which it was, whether there were problems, and whether the table was written.
 
 ## What's only tested
 
